@@ -1,0 +1,14 @@
+# Notes
+
+## Open questions about the spec
+- **Who may download?** The spec names no accounts, so anyone who can reach the port may.
+- **What is "near"?** Here it's the straight distance from the point of interest to the point that a refinement adds. Whether that part faces the collector doesn't count.
+- **How many triangles are "far too many"?** Here each model has about 500,000, and the operator may ask for up to 4,000,000.
+
+## Rules that must always hold
+1. I'm never sent a refinement before those that it depends on, or one that I already hold.
+2. After every complete batch, each of my triangles refers to three distinct points that I hold.
+3. My finished download has exactly the original points and triangles, wherever I looked and in whatever order.
+4. The part that I'm looking at is sharpened first.
+5. If my download breaks, it resumes from the detail that I hold, and ends with the full model.
+6. A damaged batch, or detail from some other model, never becomes part of my copy.
