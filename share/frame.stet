@@ -1,0 +1,30 @@
+// Every message travels in a frame: the size of its body, the body, and the body's CRC-32. Both
+// numbers have four bytes, with the highest first.
+import crc
+import server/listener
+
+pub type Error = too_large | damaged
+
+pub fn wrap(body: [u8]) -> List<u8> {
+  var frame = List<u8>()
+  frame.put_be32(u32(body.size))
+  frame.extend(body)
+  frame.put_be32(crc.crc32(0, body))
+  frame
+}
+
+// Returns the body of the next frame, once all of it has arrived and passed its check.
+pub fn read(edit connection: listener.Connection, max_size: Size) -> List<u8> {
+  size = read_number(edit connection)
+  if size > max_size { fail Error.too_large }
+  body = connection.read_exact(size)
+  if read_number(edit connection) != crc.crc32(0, body) { fail Error.damaged }
+  body
+}
+
+fn read_number(edit connection: listener.Connection) -> u32 {
+  connection.read_exact(4).be32(0) else panic("four bytes were read")
+}
+
+// 0xcbf43926 is the standard check value of CRC-32.
+expect wrap("123456789") == concat([[0, 0, 0, 9], "123456789", [0xcb, 0xf4, 0x39, 0x26]])

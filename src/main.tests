@@ -1,0 +1,75 @@
+// These tests run the real main on a simulated network and clock.
+import server/scenarios { checkpoint, send_sigterm, write_bytes }
+import /share/frame
+import /share/wire { Refusal, Reply, Request, Summary }
+
+fn with_server(scenario: fn()) {
+  scenarios.run(main, settings: ["--listen", "127.0.0.1:8090", "--triangles", "1000"], scenario)
+}
+
+fn framed(request: Request) -> List<u8> { frame.wrap(request.encode()) }
+
+// Decodes bytes that have to be whole, undamaged frames.
+fn replies_in(bytes: [u8]) -> List<Reply> {
+  var replies = List<Reply>(), at = 0
+  while bytes.be32(at) is some(size) {
+    body = bytes[at + 4..at + 4 + size]
+    expect bytes[at..at + size + 8] == frame.wrap(body)
+    replies.push(Reply.decode(body))
+    at += size + 8
+  }
+
+  expect at == bytes.size
+  replies
+}
+
+// Sends a request on the named connection, which stays open, and returns the reply.
+fn ask(connection: Str, request: Request) -> Reply {
+  [reply] = replies_in(write_bytes(connection, framed(request), 1s).bytes())
+    else panic("a request gets one reply")
+  reply
+}
+
+fn expect_refusal(connection: Str, bytes: [u8], refusal: Refusal) {
+  answer = write_bytes(connection, bytes, 1s)
+  expect replies_in(answer.bytes()) == [:refused(refusal)]
+  expect answer.is_closed()
+}
+
+test "the catalog lists each model" with scenarios {
+  with_server(() => {
+    knot = Summary { name: "knot", point_count: 497, triangle_count: 994 }
+    expect ask("ann", :list) == :catalog([knot])
+  })
+}
+
+test "requests may arrive in pieces, or several at once" with scenarios {
+  with_server(() => {
+    catalog = ask("ann", :list)
+    bytes = framed(:list) + framed(:list)
+    expect write_bytes("ann", bytes[..3], 1s).bytes().is_empty()
+    expect replies_in(write_bytes("ann", bytes[3..], 1s).bytes()) == [catalog, catalog]
+  })
+}
+
+test "a bad frame is refused, and nothing after it is answered" with scenarios {
+  with_server(() => {
+    var damaged = framed(:list)
+    damaged[4] ^= 1
+    expect_refusal("damaged", damaged + framed(:list), :damaged_request)
+    expect_refusal("unknown", frame.wrap("?") + framed(:list), :bad_request)
+    expect_refusal("empty", frame.wrap(""), :bad_request)
+    expect_refusal("huge", [255, 255, 255, 255], :bad_request)
+  })
+}
+
+test "a shutdown doesn't wait for an idle caller" with scenarios {
+  with_server(() => {
+    expect ask("ann", :list) is :catalog(_)
+    since = checkpoint()
+    send_sigterm()
+    expect since.exit_codes() == [0]
+    elapsed_ms = checkpoint().at - since.at
+    expect elapsed_ms < 1000
+  })
+}
