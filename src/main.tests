@@ -39,7 +39,9 @@ fn expect_refusal(connection: Str, bytes: [u8], refusal: Refusal) {
 test "the catalog lists each model" with scenarios {
   with_server(() => {
     knot = Summary { name: "knot", point_count: 497, triangle_count: 994 }
-    expect ask("ann", :list) == :catalog([knot])
+    head = Summary { name: "head", point_count: 488, triangle_count: 972 }
+    urchin = Summary { ..head, name: "urchin" }
+    expect ask("ann", :list) == :catalog([head, knot, urchin])
   })
 }
 
