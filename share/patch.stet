@@ -16,6 +16,8 @@ pub data Face { id: u32, corners: Triangle }
 
 pub fn Patch.adds_point(self, id: Int) -> Bool { @vertices.any(vertex => vertex.id == id) }
 
+pub fn Patch.sets_triangle(self, id: Int) -> Bool { @faces.any(face => face.id == id) }
+
 pub fn Face.has_distinct_corners(self) -> Bool {
   @corners[0] != @corners[1] and @corners[1] != @corners[2] and @corners[0] != @corners[2]
 }
