@@ -1,4 +1,5 @@
 // Points, and the triangles between them.
+import sha256 { Sha256 }
 import vectors { Vec3, vec3 }
 
 // Positions are whole micrometers, so that "exactly the original" needs no tolerance. With this
@@ -14,5 +15,22 @@ pub type Triangle = [u32; 3]
 
 // A point's id is its position in `points`, and a triangle's is its position in `triangles`.
 pub data Mesh { points: List<Point>, triangles: List<Triangle> }
+
+pub type Digest = [u8; 32]
+
+// The SHA-256 of the points' coordinates and then the triangles' corners, each as four bytes with
+// the highest first.
+pub fn Mesh.digest(self) -> Digest {
+  var hash = Sha256.new()
+  for point in @points {
+    for coordinate in [point.x, point.y, point.z] { hash.add(u32.wrap(coordinate).be_bytes()) }
+  }
+
+  for triangle in @triangles {
+    for corner in triangle { hash.add(corner.be_bytes()) }
+  }
+
+  hash.digest()
+}
 
 pub fn Point.to_vector(self) -> Vec3<F64> { vec3(F64(@x), F64(@y), F64(@z)) }

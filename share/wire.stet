@@ -2,15 +2,23 @@
 // that says what it is. Numbers are LEB128 varints.
 import cursor { Cursor }
 import leb128
+import ./mesh { Coordinate, Digest, Point }
+import ./patch { Face, Patch, Vertex }
 
-pub type Request = list
+pub type Request = list | open(name: Text)
 
-pub type Reply = catalog(List<Summary>) | refused(Refusal)
+pub type Reply = catalog(List<Summary>) | rough(Summary, Patch) | refused(Refusal)
 
-pub data Summary { name: Text, point_count: u32, triangle_count: u32 }
+pub data Summary {
+  name: Text,
+  point_count: u32,
+  triangle_count: u32,
+  patch_count: u32,
+  digest: Digest,  // of the finished mesh
+}
 
 // The server closes the connection after any of these.
-pub type Refusal = bad_request | damaged_request | busy
+pub type Refusal = bad_request | damaged_request | unknown_model | busy
 
 pub data Malformed {}
 
@@ -18,6 +26,10 @@ pub fn Request.encode(self) -> List<u8> {
   var out = List<u8>()
   match self {
     :list => out.push('L')
+    :open(name) => {
+      out.push('O')
+      cursor.put_length_prefixed(edit out, name)
+    }
   }
 
   out
@@ -26,6 +38,7 @@ pub fn Request.encode(self) -> List<u8> {
 pub fn Request.decode(body: [u8]) -> Request {
   read_whole(body, (edit input) => match input.u8() {
     'L' => Request.list
+    'O' => Request.open(read_text(edit input))
     else => fail Malformed {}
   })
 }
@@ -36,6 +49,11 @@ pub fn Reply.encode(self) -> List<u8> {
     :catalog(summaries) => {
       out.push('C')
       put_list(edit out, summaries, put_summary)
+    }
+    :rough(summary, patch) => {
+      out.push('S')
+      put_summary(edit out, summary)
+      put_patch(edit out, patch)
     }
     :refused(refusal) => {
       out.push('X')
@@ -49,6 +67,7 @@ pub fn Reply.encode(self) -> List<u8> {
 pub fn Reply.decode(body: [u8]) -> Reply {
   read_whole(body, (edit input) => match input.u8() {
     'C' => Reply.catalog(read_list(edit input, read_summary))
+    'S' => Reply.rough(read_summary(edit input), read_patch(edit input))
     'X' => Reply.refused(Refusal.from_name(read_text(edit input)) else fail Malformed {})
     else => fail Malformed {}
   })
@@ -58,6 +77,8 @@ fn put_summary(edit out: List<u8>, summary: Summary) {
   cursor.put_length_prefixed(edit out, summary.name)
   leb128.put(edit out, summary.point_count)
   leb128.put(edit out, summary.triangle_count)
+  leb128.put(edit out, summary.patch_count)
+  out.extend(summary.digest)
 }
 
 fn read_summary(edit input: Cursor) -> Summary {
@@ -65,7 +86,76 @@ fn read_summary(edit input: Cursor) -> Summary {
     name: read_text(edit input),
     point_count: read_u32(edit input),
     triangle_count: read_u32(edit input),
+    patch_count: read_u32(edit input),
+    digest: read_digest(edit input),
   }
+}
+
+// The ids in one patch tend to be close together, so each is written as its difference from the
+// last one of its kind.
+fn put_patch(edit out: List<u8>, patch: Patch) {
+  var last_need: u32 = 0, last_point: u32 = 0, last_face: u32 = 0
+  leb128.put(edit out, patch.number)
+  put_list(edit out, patch.needs, (edit bytes, need) => put_id(edit bytes, need, edit last_need))
+  put_list(edit out, patch.vertices, (edit bytes, vertex) => {
+    put_id(edit bytes, vertex.id, edit last_point)
+    put_point(edit bytes, vertex.point)
+  })
+
+  put_list(edit out, patch.faces, (edit bytes, face) => {
+    put_id(edit bytes, face.id, edit last_face)
+    for corner in face.corners { put_id(edit bytes, corner, edit last_point) }
+  })
+}
+
+fn read_patch(edit input: Cursor) -> Patch {
+  var last_need: u32 = 0, last_point: u32 = 0, last_face: u32 = 0
+  number = read_u32(edit input)
+  needs = read_list(edit input, (edit rest) => read_id(edit rest, edit last_need))
+  vertices = read_list(edit input, (edit rest) => {
+    Vertex { id: read_id(edit rest, edit last_point), point: read_point(edit rest) }
+  })
+
+  faces = read_list(edit input, (edit rest) => {
+    var face = Face { id: read_id(edit rest, edit last_face), corners: [0; 3] }
+    for edit corner in face.corners { corner = read_id(edit rest, edit last_point) }
+    face
+  })
+
+  Patch { number, needs, vertices, faces }
+}
+
+fn put_id(edit out: List<u8>, id: u32, edit last: u32) {
+  leb128.put_zigzag(edit out, Int(id) - last)
+  last = id
+}
+
+fn read_id(edit input: Cursor, edit last: u32) -> u32 {
+  id = input.zigzag_varint().checked_add(last) else fail Malformed {}
+  last = u32.of(id) else fail Malformed {}
+  last
+}
+
+fn put_point(edit out: List<u8>, point: Point) {
+  for coordinate in [point.x, point.y, point.z] { leb128.put_zigzag(edit out, coordinate) }
+}
+
+fn read_point(edit input: Cursor) -> Point {
+  Point {
+    x: read_coordinate(edit input),
+    y: read_coordinate(edit input),
+    z: read_coordinate(edit input),
+  }
+}
+
+fn read_coordinate(edit input: Cursor) -> Coordinate {
+  Coordinate.of(input.zigzag_varint()) else fail Malformed {}
+}
+
+fn read_digest(edit input: Cursor) -> Digest {
+  var digest: Digest = [0; 32]
+  digest.copy_from(input.bytes(digest.size))
+  digest
 }
 
 fn put_list<T>(edit out: List<u8>, items: [T], put_item: fn(edit List<u8>, T)) {

@@ -1,9 +1,14 @@
 // The sculptures on show. They're made when the server starts, and never change.
 import cores
 import /share/wire { Summary }
+import ./sculpture { Sculpture }
+import ./simplify { simplify }
 import ./studio { Detail, Model }
 
-pub type Exhibit { pub readonly summary: Summary }
+// The number of points in a rough shape.
+const rough_size = 300
+
+pub type Exhibit { pub readonly summary: Summary, pub readonly sculpture: Sculpture }
 
 pub fn build(detail: Detail) -> List<Exhibit> {
   cores.map(Model.all, model => Exhibit(model, detail))
@@ -11,11 +16,15 @@ pub fn build(detail: Detail) -> List<Exhibit> {
 
 fn Exhibit.new(model: Model, detail: Detail) -> Exhibit {
   scan = model.scan(detail)
+  patches = simplify(scan, rough_size)
   summary = Summary {
     name: model.name,
     point_count: u32(scan.points.size),
     triangle_count: u32(scan.triangles.size),
+    patch_count: u32(patches.size),
+    digest: scan.digest(),
   }
 
-  Exhibit { summary }
+  sculpture = Sculpture.of(scan, patches) else panic("the patches don't rebuild the scan")
+  Exhibit { summary, sculpture }
 }

@@ -1,7 +1,11 @@
 // These tests run the real main on a simulated network and clock.
 import server/scenarios { checkpoint, send_sigterm, write_bytes }
 import /share/frame
+import /share/mesh { Mesh }
+import /share/replica { Replica }
+import /share/shapes { is_closed }
 import /share/wire { Refusal, Reply, Request, Summary }
+import ./studio { Model }
 
 fn with_server(scenario: fn()) {
   scenarios.run(main, settings: ["--listen", "127.0.0.1:8090", "--triangles", "1000"], scenario)
@@ -36,12 +40,36 @@ fn expect_refusal(connection: Str, bytes: [u8], refusal: Refusal) {
   expect answer.is_closed()
 }
 
+fn original(model: Model) -> Mesh { model.scan(1_000) }
+
+// Opens a model, and returns its summary and a copy that holds the rough shape.
+fn open(connection: Str, model: Model) -> (Summary, Replica) {
+  :rough(summary, patch) = ask(connection, :open(model.name)) else panic("no rough shape")
+  var replica = Replica(summary.patch_count, summary.point_count, summary.triangle_count)
+  replica.apply(patch)
+  (summary, replica)
+}
+
 test "the catalog lists each model" with scenarios {
   with_server(() => {
-    knot = Summary { name: "knot", point_count: 497, triangle_count: 994 }
-    head = Summary { name: "head", point_count: 488, triangle_count: 972 }
-    urchin = Summary { ..head, name: "urchin" }
-    expect ask("ann", :list) == :catalog([head, knot, urchin])
+    :catalog(summaries) = ask("ann", :list) else panic("no catalog")
+    expect summaries.map(it => (it.name, it.point_count, it.triangle_count, it.patch_count))
+      == [("head", 488, 972, 189), ("knot", 497, 994, 198), ("urchin", 488, 972, 189)]
+    expect summaries.map(it => it.digest) == Model.all.map(model => original(model).digest())
+  })
+}
+
+test "opening a model sends its rough shape" with scenarios {
+  with_server(() => {
+    for model in Model.all {
+      (summary, replica) = open("ann", model)
+      rough = replica.to_mesh()
+      expect summary.name == model.name and rough.points.size == 300
+      expect is_closed(rough.triangles)
+      expect Set.of(original(model).points).has_all(Set.of(rough.points))
+    }
+
+    expect_refusal("ann", framed(:open("venus")), :unknown_model)
   })
 }
 

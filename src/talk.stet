@@ -25,10 +25,20 @@ fn answer_requests(edit connection: listener.Connection, exhibits: [Exhibit]) {
     connection.mark_idle()  // A shutdown doesn't wait for a connection that is between requests.
     reply: Reply = match read_request(edit connection) {
       :list => :catalog(exhibits.map(exhibit => exhibit.summary))
+      :open(name) => {
+        exhibit = find_exhibit(exhibits, name)
+        :rough(exhibit.summary, exhibit.sculpture.patches[0])
+      }
     }
 
     connection.send(framed(reply))
   }
+}
+
+fn find_exhibit(exhibits: [Exhibit], name: Str) -> read Exhibit {
+  from exhibits
+
+  exhibits.first_where(exhibit => exhibit.summary.name == name) else fail Refusal.unknown_model
 }
 
 fn read_request(edit connection: listener.Connection) -> Request {
