@@ -34,3 +34,8 @@ pub fn Mesh.digest(self) -> Digest {
 }
 
 pub fn Point.to_vector(self) -> Vec3<F64> { vec3(F64(@x), F64(@y), F64(@z)) }
+
+pub fn Point.distance_squared(self, other: Point) -> Int {
+  (x, y, z) = (Int(@x) - other.x, Int(@y) - other.y, Int(@z) - other.z)
+  x * x + y * y + z * z
+}
