@@ -5,6 +5,11 @@ import leb128
 import ./mesh { Coordinate, Digest, Point }
 import ./patch { Face, Patch, Vertex }
 
+pub const max_batch_size = 4096
+
+// The most refinements that a caller wants in one batch.
+pub type BatchLimit = Int where 1 <= it <= max_batch_size
+
 pub type Request = list | open(name: Text)
 
 pub type Reply = catalog(List<Summary>) | rough(Summary, Patch) | refused(Refusal)

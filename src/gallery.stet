@@ -1,6 +1,7 @@
 // The sculptures on show. They're made when the server starts, and never change.
 import cores
 import /share/wire { Summary }
+import ./locator { Locator, Site }
 import ./sculpture { Sculpture }
 import ./simplify { simplify }
 import ./studio { Detail, Model }
@@ -8,13 +9,17 @@ import ./studio { Detail, Model }
 // The number of points in a rough shape.
 const rough_size = 300
 
-pub type Exhibit { pub readonly summary: Summary, pub readonly sculpture: Sculpture }
+pub type Exhibit {
+  pub readonly summary: Summary,
+  pub readonly sculpture: Sculpture,
+  pub readonly locator: Locator,
+}
 
 pub fn build(detail: Detail) -> List<Exhibit> {
   cores.map(Model.all, model => Exhibit(model, detail))
 }
 
-fn Exhibit.new(model: Model, detail: Detail) -> Exhibit {
+pub fn Exhibit.new(model: Model, detail: Detail) -> Exhibit {
   scan = model.scan(detail)
   patches = simplify(scan, rough_size)
   summary = Summary {
@@ -26,5 +31,10 @@ fn Exhibit.new(model: Model, detail: Detail) -> Exhibit {
   }
 
   sculpture = Sculpture.of(scan, patches) else panic("the patches don't rebuild the scan")
-  Exhibit { summary, sculpture }
+  sites = sculpture.patches[1..].map(patch => Site {
+    patch: patch.number,
+    point: patch.vertices[0].point,
+  })
+
+  Exhibit { summary, sculpture, locator: Locator(sites) }
 }

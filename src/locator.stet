@@ -24,6 +24,8 @@ pub fn Locator.new(take sites: List<Site>) -> Locator {
 }
 
 fn Locator.add_node(edit self, start: Size, end: Size) -> Size {
+  decreases end - start
+
   var low = @sites[start].point, high = @sites[start].point
   for Site { point, .. } in @sites[start..end] {
     low = Point { x: min(low.x, point.x), y: min(low.y, point.y), z: min(low.z, point.z) }
@@ -96,6 +98,7 @@ fn Locator.visit(self, node: Size, held: BitSet, edit finished: BitSet, edit sea
     :halves(left, right) => {
       is_left_nearer = @distance_to(left, search.focus) <= @distance_to(right, search.focus)
       for half in if is_left_nearer { [left, right] } else { [right, left] } {
+        // allow(may-not-terminate): each level of the tree has half as many sites
         @visit(half, held, edit finished, edit search)
       }
 

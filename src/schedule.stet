@@ -1,0 +1,71 @@
+// Puts the refinements that a caller wants in order, with those that they need.
+import bitset { BitSet }
+import /share/patch { Patch }
+import ./sculpture { Sculpture }
+
+// No patch is one that the caller has already, and each comes after all that it needs.
+pub spec fn is_in_order(patches: [Patch], held: BitSet, batch: [u32]) -> Bool {
+  every at, number in batch {
+    number < patches.size
+      and not held.has(number)
+      and not batch[..at].has(number)
+      and every need in patches[number].needs { held.has(need) or batch[..at].has(need) }
+  }
+}
+
+pub spec fn has_gained(was: BitSet, batch: [u32], now: BitSet) -> Bool {
+  every number: Int {
+    now.has(number) == (was.has(number) or any sent in batch { sent == number })
+  }
+}
+
+// Returns up to `limit` patches that work toward each of `wanted` in turn, and adds them to `held`.
+pub fn plan_batch(
+  sculpture: Sculpture,
+  edit held: BitSet,
+  wanted: [u32],
+  limit: Size,
+) -> List<u32> {
+  claim is_in_order(sculpture.patches, old held, result)
+  claim has_gained(old held, result, held)
+
+  // The batch is full, unless it has all that was wanted.
+  claim result.size == limit or (result.size < limit and every goal in wanted { held.has(goal) })
+
+  var batch = List<u32>()
+  for at, goal in wanted {
+    invariant is_in_order(sculpture.patches, old held, batch) and has_gained(old held, batch, held)
+    invariant batch.size <= limit and every done in wanted[..at] { held.has(done) }
+
+    while not held.has(goal) {
+      invariant is_in_order(sculpture.patches, old held, batch)
+        and has_gained(old held, batch, held)
+      invariant batch.size <= limit and every done in wanted[..at] { held.has(done) }
+
+      if batch.size == limit { return batch }
+      number = next_toward(sculpture, held, goal)
+      held.add(number)
+      batch.push(number)
+    }
+  }
+
+  batch
+}
+
+// Returns `goal` if it can be sent now, or else a patch that can be and that it's waiting for.
+fn next_toward(sculpture: Sculpture, held: BitSet, goal: u32) -> u32 {
+  require not held.has(goal)
+  claim result < sculpture.patches.size and not held.has(result)
+  claim every need in sculpture.patches[result].needs { held.has(need) }
+  claim terminates
+
+  var number = goal
+  while sculpture.patches[number].needs.first_where(need => not held.has(need)) is some(need) {
+    invariant not held.has(number)
+    decreases number
+
+    number = need
+  }
+
+  number
+}
