@@ -10,9 +10,14 @@ pub const max_batch_size = 4096
 // The most refinements that a caller wants in one batch.
 pub type BatchLimit = Int where 1 <= it <= max_batch_size
 
-pub type Request = list | open(name: Text)
+pub type Request = list | open(name: Text) | next(focus: Point, limit: BatchLimit)
 
-pub type Reply = catalog(List<Summary>) | rough(Summary, Patch) | refused(Refusal)
+pub type Reply =
+  | catalog(List<Summary>)
+  | rough(Summary, Patch)
+  | batch(Batch)
+  | complete
+  | refused(Refusal)
 
 pub data Summary {
   name: Text,
@@ -22,8 +27,14 @@ pub data Summary {
   digest: Digest,  // of the finished mesh
 }
 
+pub data Batch {
+  number: u32,
+  missing_count: u32,  // how many refinements are still to come
+  patches: List<Patch>,
+}
+
 // The server closes the connection after any of these.
-pub type Refusal = bad_request | damaged_request | unknown_model | busy
+pub type Refusal = bad_request | damaged_request | unknown_model | nothing_open | busy
 
 pub data Malformed {}
 
@@ -35,6 +46,11 @@ pub fn Request.encode(self) -> List<u8> {
       out.push('O')
       cursor.put_length_prefixed(edit out, name)
     }
+    :next(focus, limit) => {
+      out.push('N')
+      put_point(edit out, focus)
+      leb128.put(edit out, u64(limit))
+    }
   }
 
   out
@@ -44,6 +60,10 @@ pub fn Request.decode(body: [u8]) -> Request {
   read_whole(body, (edit input) => match input.u8() {
     'L' => Request.list
     'O' => Request.open(read_text(edit input))
+    'N' => Request.next(
+      read_point(edit input),
+      BatchLimit.of(input.varint()) else fail Malformed {},
+    )
     else => fail Malformed {}
   })
 }
@@ -60,6 +80,13 @@ pub fn Reply.encode(self) -> List<u8> {
       put_summary(edit out, summary)
       put_patch(edit out, patch)
     }
+    :batch(batch) => {
+      out.push('B')
+      leb128.put(edit out, batch.number)
+      leb128.put(edit out, batch.missing_count)
+      put_list(edit out, batch.patches, put_patch)
+    }
+    :complete => out.push('D')
     :refused(refusal) => {
       out.push('X')
       cursor.put_length_prefixed(edit out, refusal.name)
@@ -73,6 +100,12 @@ pub fn Reply.decode(body: [u8]) -> Reply {
   read_whole(body, (edit input) => match input.u8() {
     'C' => Reply.catalog(read_list(edit input, read_summary))
     'S' => Reply.rough(read_summary(edit input), read_patch(edit input))
+    'B' => Reply.batch(Batch {
+      number: read_u32(edit input),
+      missing_count: read_u32(edit input),
+      patches: read_list(edit input, read_patch),
+    })
+    'D' => Reply.complete
     'X' => Reply.refused(Refusal.from_name(read_text(edit input)) else fail Malformed {})
     else => fail Malformed {}
   })

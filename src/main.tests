@@ -1,10 +1,10 @@
 // These tests run the real main on a simulated network and clock.
 import server/scenarios { checkpoint, send_sigterm, write_bytes }
 import /share/frame
-import /share/mesh { Mesh }
+import /share/mesh { Mesh, Point }
 import /share/replica { Replica }
 import /share/shapes { is_closed }
-import /share/wire { Refusal, Reply, Request, Summary }
+import /share/wire { Batch, BatchLimit, Refusal, Reply, Request, Summary }
 import ./studio { Model }
 
 fn with_server(scenario: fn()) {
@@ -70,6 +70,82 @@ test "opening a model sends its rough shape" with scenarios {
     }
 
     expect_refusal("ann", framed(:open("venus")), :unknown_model)
+  })
+}
+
+// Asks for a batch and applies it, which checks each of its patches.
+fn refine(connection: Str, edit replica: Replica, focus: Point, limit: BatchLimit) -> Batch {
+  :batch(batch) = ask(connection, :next(focus, limit)) else panic("no batch")
+  for patch in batch.patches { replica.apply(patch) }
+  expect batch.missing_count == replica.patch_count - replica.held.count()
+  expect is_closed(replica.to_mesh().triangles)
+  batch
+}
+
+const nose = Point { x: 0, y: -50_000, z: 400_000 }
+const crown = Point { x: 0, y: 430_000, z: 0 }
+
+test "numbered batches end with the original" with scenarios {
+  with_server(() => {
+    for model in Model.all {
+      var replica = open("ann", model).1
+      batches = [nose, crown, nose, crown].map(focus => refine("ann", edit replica, focus, 50))
+      expect batches.map(batch => batch.number) == [1, 2, 3, 4]
+      expect batches[..3].all(batch => batch.patches.size == 50)
+      expect replica.to_mesh() == original(model)
+      expect ask("ann", :next(nose, 1)) == :complete
+    }
+  })
+}
+
+test "the part that a collector looks at is sharpened first" with scenarios {
+  with_server(() => {
+    for (focus, elsewhere) in [(nose, crown), (crown, nose)] {
+      var replica = open("ann", :head).1
+      _ = refine("ann", edit replica, focus, 30)
+      held = Set.of(replica.to_mesh().points)
+      missing = original(:head).points.filter(point => not held.has(point))
+      expect missing.all(point => point.distance_squared(focus) > 200_000.pow(2))
+      expect missing.any(point => point.distance_squared(elsewhere) < 150_000.pow(2))
+    }
+  })
+}
+
+test "collectors who download at the same time each get the original" with scenarios {
+  with_server(() => {
+    meshes = simulate(only: [], () => tasks.map_index(3, i => {
+      var replica = open("collector-{i}", :head).1
+      for _ in 0..2 {
+        _ = refine("collector-{i}", edit replica, [nose, crown][i % 2], 100 + i)
+      }
+
+      replica.to_mesh()
+    }))
+
+    expect meshes == List.filled(3, original(:head))
+  })
+}
+
+test "a batch needs an open model, a size that's in range and a point that's in range"
+    with scenarios {
+  with_server(() => {
+    expect_refusal("early", framed(:next(nose, 1)), :nothing_open)
+
+    // The limits are 0 and 4097, and then x is 500,000,001.
+    bodies: List<List<u8>> = [
+      ['N', 0, 0, 0, 0],
+      ['N', 0, 0, 0, 0x81, 0x20],
+      ['N', 0x82, 0x94, 0xeb, 0xdc, 0x03, 0, 0, 1],
+    ]
+    for at, body in bodies {
+      _ = open("ann-{at}", :knot)
+      expect_refusal("ann-{at}", frame.wrap(body), :bad_request)
+    }
+
+    _ = open("bob", :knot)
+    largest = frame.wrap(['N', 0x80, 0x94, 0xeb, 0xdc, 0x03, 0, 0, 0x80, 0x20])
+    expect replies_in(write_bytes("bob", largest, 1s).bytes())
+      is [:batch(Batch { missing_count: 0, .. })]
   })
 }
 

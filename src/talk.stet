@@ -3,15 +3,24 @@ import net
 import tasks
 import server/listener
 import /share/frame
-import /share/wire { Refusal, Reply, Request }
+import /share/mesh { Point }
+import /share/wire { Batch, BatchLimit, Refusal, Reply, Request, max_batch_size }
+import ./download { Download }
 import ./gallery { Exhibit }
 
 const max_request_size = 1024
 
+// This covers finding a refinement, copying it into a reply and encoding it.
+const memory_per_refinement = 1024
+
 pub const options: listener.Options = listener.Options {
   shutdown_timeout: 4s,
   files_per_connection: 0,
-  limits: tasks.Limits { cpu: :per_slice(10s), memory: 1 << 20 },
+  memory_per_connection: 1 << 20,  // the largest model's held patches, and a reply on its way
+  limits: tasks.Limits {
+    cpu: :per_slice(10s),
+    memory: (4 << 20) + max_batch_size * memory_per_refinement,
+  },
 }
 
 pub fn handle_connection(edit connection: listener.Connection, exhibits: [Exhibit]) {
@@ -21,18 +30,35 @@ pub fn handle_connection(edit connection: listener.Connection, exhibits: [Exhibi
 }
 
 fn answer_requests(edit connection: listener.Connection, exhibits: [Exhibit]) {
+  var current: Download? = none
   loop {
     connection.mark_idle()  // A shutdown doesn't wait for a connection that is between requests.
     reply: Reply = match read_request(edit connection) {
       :list => :catalog(exhibits.map(exhibit => exhibit.summary))
       :open(name) => {
         exhibit = find_exhibit(exhibits, name)
+        current = Download.start(exhibit)
         :rough(exhibit.summary, exhibit.sculpture.patches[0])
+      }
+      :next(focus, limit) => {
+        edit download = current else fail Refusal.nothing_open
+        connection.reserve_memory(limit * memory_per_refinement)
+        next_reply(edit download, focus, limit)
       }
     }
 
     connection.send(framed(reply))
   }
+}
+
+fn next_reply(edit download: Download, focus: Point, limit: BatchLimit) -> Reply {
+  if download.missing_count == 0 { return :complete }
+  numbers = download.next_batch(focus, limit)
+  :batch(Batch {
+    number: download.last_batch,
+    missing_count: u32(download.missing_count),
+    patches: numbers.map(number => download.exhibit.sculpture.patches[number]),
+  })
 }
 
 fn find_exhibit(exhibits: [Exhibit], name: Str) -> read Exhibit {
