@@ -2,6 +2,7 @@
 // that says what it is. Numbers are LEB128 varints.
 import cursor { Cursor }
 import leb128
+import sha256 { Sha256 }
 import ./mesh { Coordinate, Digest, Point }
 import ./patch { Face, Patch, Vertex }
 
@@ -10,13 +11,18 @@ pub const max_batch_size = 4096
 // The most refinements that a caller wants in one batch.
 pub type BatchLimit = Int where 1 <= it <= max_batch_size
 
-pub type Request = list | open(name: Text) | next(focus: Point, limit: BatchLimit)
+pub type Request =
+  | list
+  | open(name: Text)
+  | next(focus: Point, limit: BatchLimit)
+  | resume(Bookmark)
 
 pub type Reply =
   | catalog(List<Summary>)
   | rough(Summary, Patch)
   | batch(Batch)
   | complete
+  | resumed(missing_count: u32)
   | refused(Refusal)
 
 pub data Summary {
@@ -24,7 +30,8 @@ pub data Summary {
   point_count: u32,
   triangle_count: u32,
   patch_count: u32,
-  digest: Digest,  // of the finished mesh
+  digest: Digest,   // of the finished mesh
+  edition: Digest,  // changes if any patch does
 }
 
 pub data Batch {
@@ -33,8 +40,23 @@ pub data Batch {
   patches: List<Patch>,
 }
 
+// All that the server needs to carry on with a download, since it keeps nothing about old ones.
+pub data Bookmark {
+  name: Text,
+  edition: Digest,
+  last_batch: u32,
+  held: List<u8>,  // a bitmap of the patches' numbers
+}
+
 // The server closes the connection after any of these.
-pub type Refusal = bad_request | damaged_request | unknown_model | nothing_open | busy
+pub type Refusal =
+  | bad_request
+  | damaged_request
+  | unknown_model
+  | nothing_open
+  | other_edition
+  | bad_bookmark
+  | busy
 
 pub data Malformed {}
 
@@ -51,6 +73,13 @@ pub fn Request.encode(self) -> List<u8> {
       put_point(edit out, focus)
       leb128.put(edit out, u64(limit))
     }
+    :resume(bookmark) => {
+      out.push('R')
+      cursor.put_length_prefixed(edit out, bookmark.name)
+      out.extend(bookmark.edition)
+      leb128.put(edit out, bookmark.last_batch)
+      cursor.put_length_prefixed(edit out, bookmark.held)
+    }
   }
 
   out
@@ -64,6 +93,12 @@ pub fn Request.decode(body: [u8]) -> Request {
       read_point(edit input),
       BatchLimit.of(input.varint()) else fail Malformed {},
     )
+    'R' => Request.resume(Bookmark {
+      name: read_text(edit input),
+      edition: read_digest(edit input),
+      last_batch: read_u32(edit input),
+      held: input.length_prefixed(),
+    })
     else => fail Malformed {}
   })
 }
@@ -87,6 +122,10 @@ pub fn Reply.encode(self) -> List<u8> {
       put_list(edit out, batch.patches, put_patch)
     }
     :complete => out.push('D')
+    :resumed(missing_count) => {
+      out.push('A')
+      leb128.put(edit out, missing_count)
+    }
     :refused(refusal) => {
       out.push('X')
       cursor.put_length_prefixed(edit out, refusal.name)
@@ -106,9 +145,21 @@ pub fn Reply.decode(body: [u8]) -> Reply {
       patches: read_list(edit input, read_patch),
     })
     'D' => Reply.complete
+    'A' => Reply.resumed(read_u32(edit input))
     'X' => Reply.refused(Refusal.from_name(read_text(edit input)) else fail Malformed {})
     else => fail Malformed {}
   })
+}
+
+pub fn edition_of(patches: [Patch]) -> Digest {
+  var hash = Sha256.new(), bytes = List<u8>()
+  for patch in patches {
+    bytes.clear()
+    put_patch(edit bytes, patch)
+    hash.add(bytes)
+  }
+
+  hash.digest()
 }
 
 fn put_summary(edit out: List<u8>, summary: Summary) {
@@ -117,6 +168,7 @@ fn put_summary(edit out: List<u8>, summary: Summary) {
   leb128.put(edit out, summary.triangle_count)
   leb128.put(edit out, summary.patch_count)
   out.extend(summary.digest)
+  out.extend(summary.edition)
 }
 
 fn read_summary(edit input: Cursor) -> Summary {
@@ -126,6 +178,7 @@ fn read_summary(edit input: Cursor) -> Summary {
     triangle_count: read_u32(edit input),
     patch_count: read_u32(edit input),
     digest: read_digest(edit input),
+    edition: read_digest(edit input),
   }
 }
 

@@ -24,6 +24,26 @@ pub fn Download.start(exhibit: Exhibit) -> Download {
   }
 }
 
+// Carries on from what a caller says that it holds. Returns none if no download could have left it
+// with that.
+pub fn Download.resume(exhibit: Exhibit, take held: BitSet, last_batch: u32) -> Download? {
+  patches = exhibit.sculpture.patches
+  if not held.has(0) or held.first_from(patches.size) is not none { return none }
+
+  var missing_count: Size = 0
+  for number, patch in patches {
+    if not held.has(number) {
+      missing_count += 1
+    } else if not patch.needs.all(need => held.has(need)) {
+      return none
+    }
+  }
+
+  // Each batch after the rough shape has at least one refinement.
+  if last_batch >= patches.size - missing_count { return none }
+  Download { exhibit, held, missing_count, last_batch }
+}
+
 // Returns the numbers of the next batch's patches, and counts them as sent.
 pub fn Download.next_batch(edit self, focus: Point, limit: BatchLimit) -> List<u32> {
   require @missing_count > 0

@@ -1,6 +1,6 @@
 // The sculptures on show. They're made when the server starts, and never change.
 import cores
-import /share/wire { Summary }
+import /share/wire { Summary, edition_of }
 import ./locator { Locator, Site }
 import ./sculpture { Sculpture }
 import ./simplify { simplify }
@@ -28,6 +28,7 @@ pub fn Exhibit.new(model: Model, detail: Detail) -> Exhibit {
     triangle_count: u32(scan.triangles.size),
     patch_count: u32(patches.size),
     digest: scan.digest(),
+    edition: edition_of(patches),
   }
 
   sculpture = Sculpture.of(scan, patches) else panic("the patches don't rebuild the scan")

@@ -1,10 +1,12 @@
 // These tests run the real main on a simulated network and clock.
-import server/scenarios { checkpoint, send_sigterm, write_bytes }
+import bitset { BitSet }
+import server/scenarios { checkpoint, close, kill, start, send_sigterm, write_bytes }
+import /share/bitmap
 import /share/frame
 import /share/mesh { Mesh, Point }
 import /share/replica { Replica }
 import /share/shapes { is_closed }
-import /share/wire { Batch, BatchLimit, Refusal, Reply, Request, Summary }
+import /share/wire { Batch, BatchLimit, Bookmark, Refusal, Reply, Request, Summary }
 import ./studio { Model }
 
 fn with_server(scenario: fn()) {
@@ -146,6 +148,73 @@ test "a batch needs an open model, a size that's in range and a point that's in 
     largest = frame.wrap(['N', 0x80, 0x94, 0xeb, 0xdc, 0x03, 0, 0, 0x80, 0x20])
     expect replies_in(write_bytes("bob", largest, 1s).bytes())
       is [:batch(Batch { missing_count: 0, .. })]
+  })
+}
+
+fn bookmark(summary: Summary, replica: Replica, last_batch: u32) -> Bookmark {
+  held = bitmap.encode(replica.held)
+  Bookmark { name: summary.name, edition: summary.edition, last_batch, held }
+}
+
+type Break = dropped_connection | crash | shutdown
+
+test "a broken download resumes from the detail that's held" with scenarios {
+  with_server(() => {
+    (summary, rough) = open("ann", :knot)
+    var replica = rough
+    whole_batches = each(0, 1, 3)
+    for _ in 0..whole_batches { _ = refine("ann", edit replica, nose, 40) }
+
+    // The server sends another batch, which never arrives.
+    _ = ask("ann", :next(crown, 40))
+    match each(Break.all) {
+      :dropped_connection => {}
+      :crash => {
+        kill()
+        start([])
+      }
+      :shutdown => {
+        send_sigterm()
+        start([])
+      }
+    }
+
+    close("ann")
+    expect ask("ann", :resume(bookmark(summary, replica, u32(whole_batches))))
+      == :resumed(u32(197 - 40 * whole_batches))
+    expect refine("ann", edit replica, crown, 4096).number == whole_batches + 1
+    expect replica.to_mesh() == original(:knot)
+
+    expect ask("bob", :resume(bookmark(summary, replica, 4))) == :resumed(0)
+    expect ask("bob", :next(nose, 1)) == :complete
+  })
+}
+
+test "a bookmark that no download could have left is refused" with scenarios {
+  with_server(() => {
+    (summary, rough) = open("ann", :head)
+    good = bookmark(summary, rough, 0)
+    cases = [
+      (Bookmark { ..good, name: "venus" }, Refusal.unknown_model),
+      (Bookmark { ..good, name: "urchin" }, Refusal.other_edition),
+      (Bookmark { ..good, held: [] }, Refusal.bad_bookmark),
+      (Bookmark { ..good, held: bitmap.encode(BitSet.of([0, 188])) }, Refusal.bad_bookmark),
+      (Bookmark { ..good, held: bitmap.encode(BitSet.of([0, 189])) }, Refusal.bad_bookmark),
+      (Bookmark { ..good, last_batch: 1 }, Refusal.bad_bookmark),
+      (Bookmark { ..good, last_batch: u32.max_value() }, Refusal.bad_bookmark),
+    ]
+    for at, (bad, refusal) in cases { expect_refusal("bob-{at}", framed(:resume(bad)), refusal) }
+    expect ask("ann", :resume(good)) == :resumed(188)
+  })
+}
+
+test "detail from before the model changed is refused" with scenarios {
+  scenarios.run(main, autostart: false, () => {
+    start(["--listen", "127.0.0.1:8090", "--triangles", "1000"])
+    (summary, rough) = open("ann", :head)
+    send_sigterm()
+    start(["--listen", "127.0.0.1:8090", "--triangles", "1200"])
+    expect_refusal("bob", framed(:resume(bookmark(summary, rough, 0))), :other_edition)
   })
 }
 

@@ -2,13 +2,15 @@
 import net
 import tasks
 import server/listener
+import /share/bitmap
 import /share/frame
 import /share/mesh { Point }
-import /share/wire { Batch, BatchLimit, Refusal, Reply, Request, max_batch_size }
+import /share/wire { Batch, BatchLimit, Bookmark, Refusal, Reply, Request, max_batch_size }
 import ./download { Download }
 import ./gallery { Exhibit }
 
-const max_request_size = 1024
+// The largest model has 2,000,000 patches, so its bookmark takes a quarter of this.
+const max_request_size = 1 << 20
 
 // This covers finding a refinement, copying it into a reply and encoding it.
 const memory_per_refinement = 1024
@@ -40,6 +42,12 @@ fn answer_requests(edit connection: listener.Connection, exhibits: [Exhibit]) {
         current = Download.start(exhibit)
         :rough(exhibit.summary, exhibit.sculpture.patches[0])
       }
+      :resume(bookmark) => {
+        download = resume(find_exhibit(exhibits, bookmark.name), bookmark)
+        missing_count = u32(download.missing_count)
+        current = download
+        :resumed(missing_count)
+      }
       :next(focus, limit) => {
         edit download = current else fail Refusal.nothing_open
         connection.reserve_memory(limit * memory_per_refinement)
@@ -49,6 +57,14 @@ fn answer_requests(edit connection: listener.Connection, exhibits: [Exhibit]) {
 
     connection.send(framed(reply))
   }
+}
+
+fn resume(exhibit: Exhibit, bookmark: Bookmark) -> Download {
+  from exhibit
+
+  if bookmark.edition != exhibit.summary.edition { fail Refusal.other_edition }
+  Download.resume(exhibit, bitmap.decode(bookmark.held), bookmark.last_batch)
+    else fail Refusal.bad_bookmark
 }
 
 fn next_reply(edit download: Download, focus: Point, limit: BatchLimit) -> Reply {
