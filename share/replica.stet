@@ -33,6 +33,15 @@ pub fn Replica.new(patch_count: Size, point_count: Size, triangle_count: Size) -
 pub fn Replica.apply(edit self, patch: Patch) fails Rejection {
   // A patch that's rejected changes nothing.
   claim if fails { identical(self, old self) }
+  claim succeeds == ((old self).rejection(patch) is none)
+  claim if succeeds {
+    has_set_points(old @points, patch.vertices, @points)
+      and has_set_triangles(old @triangles, patch.faces, @triangles)
+      and @patch_count == old @patch_count
+      and every number: Int {
+        @held.has(number) == ((old @held).has(number) or number == patch.number)
+      }
+  }
 
   if @rejection(patch) is some(reason) { fail reason }
   set_points(edit @points, patch.vertices)
@@ -74,7 +83,7 @@ pub spec fn has_set_triangles(was: [Triangle?], faces: [Face], now: [Triangle?])
   }
 }
 
-fn Replica.rejection(self, patch: Patch) -> Rejection? {
+pub fn Replica.rejection(self, patch: Patch) -> Rejection? {
   if patch.number >= @patch_count { return :unknown_id }
   if patch.vertices.any(vertex => vertex.id >= @points.size) { return :unknown_id }
   if patch.faces.any(face => face.id >= @triangles.size) { return :unknown_id }

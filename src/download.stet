@@ -1,10 +1,11 @@
 // One caller's progress through one sculpture.
 import bitset { BitSet }
 import /share/mesh { Point }
+import /share/patch { Patch }
 import /share/wire { BatchLimit }
 import ./gallery { Exhibit }
 import ./locator { Finished }
-import ./schedule { has_gained, is_in_order, plan_batch }
+import ./schedule { count_missing, has_gained, is_in_order, plan_batch }
 
 pub type Download {
   pub readonly exhibit: read Exhibit,
@@ -13,9 +14,24 @@ pub type Download {
   pub readonly last_batch: u32,  // The rough shape counts as batch 0.
   finished: Finished = Finished(),
 }
+  claim is_reachable(@exhibit.sculpture.patches, @held)
+  claim @missing_count == count_missing(@held, @exhibit.sculpture.patches.size)
+  claim @last_batch + @missing_count < @exhibit.sculpture.patches.size
+
+// A caller holds the rough shape, only patches that exist, and all that those need.
+pub spec fn is_reachable(patches: [Patch], held: BitSet) -> Bool {
+  held.has(0) and every number: Int {
+    if held.has(number) {
+      0 <= number < patches.size and every need in patches[number].needs { held.has(need) }
+    }
+  }
+}
 
 // The download of a caller who is being sent the rough shape.
 pub fn Download.start(exhibit: Exhibit) -> Download {
+  claim identical(result.exhibit, exhibit) and result.last_batch == 0
+  claim every number: Int { result.held.has(number) == (number == 0) }
+
   Download {
     exhibit,
     held: BitSet.of([0]),
@@ -27,11 +43,28 @@ pub fn Download.start(exhibit: Exhibit) -> Download {
 // Carries on from what a caller says that it holds. Returns none if no download could have left it
 // with that.
 pub fn Download.resume(exhibit: Exhibit, take held: BitSet, last_batch: u32) -> Download? {
+  claim (result is not none)
+    == (is_reachable(exhibit.sculpture.patches, old held)
+      and last_batch
+        < exhibit.sculpture.patches.size - count_missing(old held, exhibit.sculpture.patches.size))
+  claim if result is some(resumed) {
+    identical(resumed.exhibit, exhibit)
+      and identical(resumed.held, old held)
+      and resumed.last_batch == last_batch
+  }
+
   patches = exhibit.sculpture.patches
   if not held.has(0) or held.first_from(patches.size) is not none { return none }
 
   var missing_count: Size = 0
   for number, patch in patches {
+    invariant missing_count == count_missing(held, number)
+    invariant every done in 0..number {
+      if held.has(done) {
+        every need in patches[done].needs { held.has(need) }
+      }
+    }
+
     if not held.has(number) {
       missing_count += 1
     } else if not patch.needs.all(need => held.has(need)) {
@@ -50,7 +83,7 @@ pub fn Download.next_batch(edit self, focus: Point, limit: BatchLimit) -> List<u
   claim is_in_order(@exhibit.sculpture.patches, old @held, result)
   claim has_gained(old @held, result, @held)
   claim 1 <= result.size <= limit and @missing_count == old @missing_count - result.size
-  claim @last_batch == old @last_batch + 1
+  claim @last_batch == old @last_batch + 1 and identical(@exhibit, old @exhibit)
 
   wanted = @exhibit.locator.nearest_missing(focus, limit, @held, edit @finished)
   batch = plan_batch(@exhibit.sculpture, edit @held, wanted, limit)

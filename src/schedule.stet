@@ -19,6 +19,25 @@ pub spec fn has_gained(was: BitSet, batch: [u32], now: BitSet) -> Bool {
   }
 }
 
+pub spec fn count_missing(held: BitSet, end: Int) -> Int {
+  claim 0 <= result <= max(end, 0)
+  claim (result == 0) == every number in 0..end { held.has(number) }
+
+  if end <= 0 {
+    0
+  } else {
+    count_missing(held, end - 1) + if held.has(end - 1) { 0 } else { 1 }
+  }
+}
+
+proof fn count_after_adding(was: BitSet, added: Int, now: BitSet, end: Int) {
+  require not was.has(added)
+    and every number: Int { now.has(number) == (was.has(number) or number == added) }
+  claim count_missing(now, end) == count_missing(was, end) - if 0 <= added < end { 1 } else { 0 }
+
+  if end > 0 { count_after_adding(was, added, now, end - 1) }
+}
+
 // Returns up to `limit` patches that work toward each of `wanted` in turn, and adds them to `held`.
 pub fn plan_batch(
   sculpture: Sculpture,
@@ -28,6 +47,8 @@ pub fn plan_batch(
 ) -> List<u32> {
   claim is_in_order(sculpture.patches, old held, result)
   claim has_gained(old held, result, held)
+  claim count_missing(held, sculpture.patches.size)
+    == count_missing(old held, sculpture.patches.size) - result.size
 
   // The batch is full, unless it has all that was wanted.
   claim result.size == limit or (result.size < limit and every goal in wanted { held.has(goal) })
@@ -35,16 +56,22 @@ pub fn plan_batch(
   var batch = List<u32>()
   for at, goal in wanted {
     invariant is_in_order(sculpture.patches, old held, batch) and has_gained(old held, batch, held)
+    invariant count_missing(held, sculpture.patches.size)
+      == count_missing(old held, sculpture.patches.size) - batch.size
     invariant batch.size <= limit and every done in wanted[..at] { held.has(done) }
 
     while not held.has(goal) {
       invariant is_in_order(sculpture.patches, old held, batch)
         and has_gained(old held, batch, held)
+      invariant count_missing(held, sculpture.patches.size)
+        == count_missing(old held, sculpture.patches.size) - batch.size
       invariant batch.size <= limit and every done in wanted[..at] { held.has(done) }
 
       if batch.size == limit { return batch }
       number = next_toward(sculpture, held, goal)
+      spec was = held
       held.add(number)
+      proof count_after_adding(was, number, held, sculpture.patches.size)
       batch.push(number)
     }
   }
