@@ -6,6 +6,9 @@ import vectors { Vec3, vec3 }
 // limit, the square of any distance fits in an Int.
 pub const max_coordinate = 500_000_000
 
+// A model has at most this many triangles, and fewer points.
+pub const max_triangles = 4_000_000
+
 pub type Coordinate = i32 where -max_coordinate <= it <= max_coordinate
 
 pub data Point { x: Coordinate, y: Coordinate, z: Coordinate }

@@ -3,7 +3,7 @@
 import cursor { Cursor }
 import leb128
 import sha256 { Sha256 }
-import ./mesh { Coordinate, Digest, Point }
+import ./mesh { Coordinate, Digest, Point, max_triangles }
 import ./patch { Face, Patch, Vertex }
 
 pub const max_batch_size = 4096
@@ -25,11 +25,14 @@ pub type Reply =
   | resumed(missing_count: u32)
   | refused(Refusal)
 
+// A collector sets aside memory for these, so they have a limit.
+pub type Count = u32 where it <= max_triangles
+
 pub data Summary {
   name: Text,
-  point_count: u32,
-  triangle_count: u32,
-  patch_count: u32,
+  point_count: Count,
+  triangle_count: Count,
+  patch_count: Count,
   digest: Digest,   // of the finished mesh
   edition: Digest,  // changes if any patch does
 }
@@ -174,9 +177,9 @@ fn put_summary(edit out: List<u8>, summary: Summary) {
 fn read_summary(edit input: Cursor) -> Summary {
   Summary {
     name: read_text(edit input),
-    point_count: read_u32(edit input),
-    triangle_count: read_u32(edit input),
-    patch_count: read_u32(edit input),
+    point_count: read_count(edit input),
+    triangle_count: read_count(edit input),
+    patch_count: read_count(edit input),
     digest: read_digest(edit input),
     edition: read_digest(edit input),
   }
@@ -262,6 +265,8 @@ fn read_list<T: Owned, E>(edit input: Cursor, read_item: fn(edit Cursor) -> T fa
 }
 
 fn read_u32(edit input: Cursor) -> u32 { u32.of(input.varint()) else fail Malformed {} }
+
+fn read_count(edit input: Cursor) -> Count { Count.of(input.varint()) else fail Malformed {} }
 
 fn read_text(edit input: Cursor) -> Text { input.length_prefixed().utf8() else fail Malformed {} }
 

@@ -1,12 +1,15 @@
 // These tests run the real main on a simulated network and clock.
 import bitset { BitSet }
-import server/scenarios { checkpoint, close, kill, start, send_sigterm, write_bytes }
+import server/scenarios {
+  CommandResult, checkpoint, close, host, kill, start, send_sigterm, wait, write_bytes,
+}
 import /share/bitmap
 import /share/frame
 import /share/mesh { Mesh, Point }
 import /share/replica { Replica }
 import /share/shapes { is_closed }
 import /share/wire { Batch, BatchLimit, Bookmark, Refusal, Reply, Request, Summary }
+import ./collect/main as collector
 import ./studio { Model }
 
 fn with_server(scenario: fn()) {
@@ -246,5 +249,51 @@ test "a shutdown doesn't wait for an idle caller" with scenarios {
     expect since.exit_codes() == [0]
     elapsed_ms = checkpoint().at - since.at
     expect elapsed_ms < 1000
+  })
+}
+
+fn with_server_and_collector(scenario: fn()) {
+  settings: [Str] = ["--listen", "0.0.0.0:8090", "--triangles", "1000"]
+  scenarios.run(main, settings: settings, other_programs: _ => collector.main(), scenario)
+}
+
+fn collect(arguments: Str) -> CommandResult {
+  host("desk").run_command("--server server:8090 {arguments}", program: "collect")
+}
+
+fn obj_of(mesh: Mesh) -> Text {
+  points = mesh.points.map(point => "v {point.x} {point.y} {point.z}\n")
+  (points + mesh.triangles.map(([a, b, c]) => "f {a + 1} {b + 1} {c + 1}\n")).join("")
+}
+
+test "the collector lists the models, and downloads all or part of one" with scenarios {
+  with_server_and_collector(() => {
+    expect collect("").stdout.lines()[1] == "knot: 497 points, 994 triangles"
+    expect collect("--model head --batches 0").stdout.count("v ") == 300
+    expect collect("--model head --batches 2 --batch-size 10").stdout.count("v ") == 320
+    expect collect("--model head --look -9,0,9 --out head.obj").exit_code == 0
+    expect host("desk").read_file("head.obj") == obj_of(original(:head))
+    expect collect("--model venus").exit_code == 1
+    expect collect("--model head --look here").exit_code == 2
+  })
+}
+
+test "whatever happens to the server or the network for a while, the collector gets the original"
+    with scenarios {
+  with_server_and_collector(() => {
+    arguments = "--server server:8090 --model knot --batch-size 80"
+    download = simulate(() => {
+      started = host("desk").start_command(arguments, program: "collect")
+      wait(3s)
+      started
+    })
+
+    exit_code = download.wait_for_exit(10m)
+    if exit_code == 137 { return }                        // Its own machine went down.
+    if download.stderr().contains(`"standard output"`) {  // It couldn't print the model.
+      expect exit_code == 1
+    } else {
+      expect exit_code == 0 and download.stdout() == obj_of(original(:knot))
+    }
   })
 }

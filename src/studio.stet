@@ -1,14 +1,14 @@
 // The made-up scans. Each is a closed surface, in meters until its points are rounded, with y up.
 import math { tau }
 import vectors { vec3 }
-import /share/mesh { Coordinate, Mesh, Point, Triangle, max_coordinate }
+import /share/mesh { Coordinate, Mesh, Point, Triangle, max_coordinate, max_triangles }
 
 type Vector = vectors.Vec3<F64>
 
 pub type Model = head | knot | urchin
 
 // About how many triangles a scan has.
-pub type Detail = Int where 1_000 <= it <= 4_000_000
+pub type Detail = Int where 1_000 <= it <= max_triangles
 
 pub fn Model.scan(self, detail: Detail) -> Mesh {
   match self {

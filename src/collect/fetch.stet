@@ -1,0 +1,129 @@
+// The collector's side of the protocol.
+import backoff { Backoff }
+import error
+import net
+import settings { Peer }
+import server/listener { Connection }
+import /share/bitmap
+import /share/frame
+import /share/mesh { Mesh, Point }
+import /share/replica { Replica }
+import /share/wire { Batch, BatchLimit, Bookmark, Reply, Request, Summary }
+
+const max_reply_size = 4 << 20
+
+// What to ask for. With no `batch_count`, it's the whole model.
+pub data Order { name: Text, focus: Point, limit: BatchLimit, batch_count: Size? }
+
+// A failure that a new connection may cure.
+type Broken { cause: LogLine }
+
+Broken is Shown {
+  fn text(self) -> LogLine { @cause }
+}
+
+type Progress { summary: Summary, replica: Replica, last_batch: u32 = 0, missing_count: Int }
+
+pub fn list(server: Peer) -> List<Summary> {
+  socket = connect(server)
+  var connection = listener.wrap_outgoing(socket.id(), 30s)
+  :catalog(summaries) = ask(edit connection, :list) else fail unexpected_reply()
+  summaries
+}
+
+// Resumes whenever the connection breaks, until eight tries in a row have brought nothing.
+pub fn download(server: Peer, order: Order) -> Mesh {
+  var progress: Progress? = none, retries = Backoff.new(8, 250ms, 10s)
+  loop {
+    batch_before = progress?.last_batch
+    return download_on_one_connection(server, order, edit progress) catch Broken(broken) {
+      if progress?.last_batch != batch_before { retries.reset() }
+      if not retries.wait() { fail broken }
+      Log.line("trying again: {broken}")
+      continue
+    }
+  }
+}
+
+fn download_on_one_connection(server: Peer, order: Order, edit saved: Progress?) -> Mesh {
+  socket = connect(server)
+  var connection = listener.wrap_outgoing(socket.id(), 30s)
+  if saved is some(earlier) {
+    reply = ask(edit connection, :resume(earlier.bookmark()))
+    if reply != :resumed(u32(earlier.missing_count)) { fail unexpected_reply() }
+  } else {
+    saved = open(edit connection, order.name)
+  }
+
+  edit progress = saved else panic("the model is open")
+  while progress.missing_count > 0 and order.batch_count != Size(progress.last_batch) {
+    :batch(batch) =
+      ask(edit connection, :next(order.focus, order.limit)) else fail unexpected_reply()
+    progress.add(batch)
+  }
+
+  progress.checked_mesh()
+}
+
+fn open(edit connection: Connection, name: Str) -> Progress {
+  :rough(summary, patch) = ask(edit connection, :open(name)) else fail unexpected_reply()
+  if summary.name != name or patch.number != 0 { fail unexpected_reply() }
+  var replica = Replica(summary.patch_count, summary.point_count, summary.triangle_count)
+  replica.apply(patch) catch e { fail error.other("the rough shape was rejected: {e}") }
+  Progress { summary, replica, missing_count: Int(summary.patch_count) - 1 }
+}
+
+fn Progress.add(edit self, batch: Batch) {
+  is_next = batch.number == @last_batch + 1
+    and not batch.patches.is_empty()
+    and batch.missing_count == @missing_count - batch.patches.size
+  if not is_next { fail unexpected_reply() }
+
+  for patch in batch.patches {
+    @replica.apply(patch) catch e {
+      fail error.other("refinement {patch.number} was rejected: {e}")
+    }
+  }
+
+  @last_batch = batch.number
+  @missing_count = batch.missing_count
+}
+
+fn Progress.bookmark(self) -> Bookmark {
+  held = bitmap.encode(@replica.held)
+  Bookmark { name: @summary.name, edition: @summary.edition, last_batch: @last_batch, held }
+}
+
+fn Progress.checked_mesh(self) -> Mesh {
+  mesh = @replica.to_mesh()
+  if @missing_count == 0 and mesh.digest() != @summary.digest {
+    fail error.other("the finished model doesn't match its digest")
+  }
+
+  mesh
+}
+
+fn connect(server: Peer) -> net.Conn {
+  net.connect(server.host, server.port) catch e { fail Broken { cause: "{e}" } }
+}
+
+fn ask(edit connection: Connection, request: Request) -> Reply {
+  body = {
+    connection.send(frame.wrap(request.encode()))
+    frame.read(edit connection, max_reply_size)
+  } catch e {
+    fail Broken { cause: "no whole reply came: {e}" }
+  }
+
+  match Reply.decode(body) catch _ { fail unexpected_reply() } {
+    :refused(refusal) => {
+      if refusal is :busy | :damaged_request { fail Broken { cause: "the server said {refusal}" } }
+      fail error.other("the server said {refusal}")
+    }
+    reply => reply
+  }
+}
+
+fn unexpected_reply() -> error.Error {
+  error.other("the server's reply doesn't follow the protocol")
+}

@@ -1,0 +1,49 @@
+import cli
+import io
+import settings
+import /share/mesh { Coordinate, Mesh, Point }
+import /share/wire { BatchLimit }
+import ./fetch { Order }
+
+// Downloads a sculpture as an OBJ file, or lists the gallery's sculptures.
+data Options is cli.Cli {
+  server: settings.Peer,  // the gallery's address
+  model: Text?,  // the sculpture to download
+  look: Text = "0,0,0",  // the point of interest, as X,Y,Z in micrometers
+  batch_size: BatchLimit = 4096,  // the most refinements in one batch
+  batches: Size?,  // stop after this many batches, where 0 gives just the rough shape
+  out: cli.File?,  // where to write, in place of standard output
+}
+
+pub fn main() {
+  options = cli.read<Options>("collect")
+  focus = parse_point(options.look)
+    else fail cli.invalid("collect", "--look takes X,Y,Z, each within 500000000 of 0")
+  name = options.model else return print_catalog(options.server)
+  order = Order { name, focus, limit: options.batch_size, batch_count: options.batches }
+  save(fetch.download(options.server, order), options.out?.path())
+}
+
+fn parse_point(text: Str) -> Point? {
+  [x, y, z] = text.split(',').list() else return none
+  Point { x: try parse_coordinate(x), y: try parse_coordinate(y), z: try parse_coordinate(z) }
+}
+
+fn parse_coordinate(text: Str) -> Coordinate? { Coordinate.of(try text.to_int()) }
+
+expect parse_point("1,-2,3") == Point { x: 1, y: -2, z: 3 }
+expect ["", "1,2", "1,2,3,4", "1,2,z", "500000001,0,0"].all(text => parse_point(text) is none)
+
+fn print_catalog(server: settings.Peer) {
+  for model in fetch.list(server) {
+    Console.print("{model.name}: {model.point_count} points, {model.triangle_count} triangles")
+  }
+}
+
+// OBJ numbers its points from 1.
+fn save(mesh: Mesh, path: Path?) {
+  io.save_or_print(path, add => {
+    for point in mesh.points { add("v {point.x} {point.y} {point.z}\n") }
+    for [a, b, c] in mesh.triangles { add("f {a + 1} {b + 1} {c + 1}\n") }
+  })
+}

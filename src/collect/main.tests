@@ -1,0 +1,89 @@
+// These tests play the server, so that it can send what the real one never would.
+import bitset { BitSet }
+import server/scenarios { close, listen_at, main_host, wait, write_bytes }
+import /share/bitmap
+import /share/frame
+import /share/patch { Patch }
+import /share/samples { gem, gem_patches }
+import /share/wire { Batch, Bookmark, Reply, Request, Summary, edition_of }
+
+const command = "--server 127.0.0.1:9000 --model gem --look 1,-2,3 --batch-size 1"
+const next = Request.next(Point { x: 1, y: -2, z: 3 }, 1)
+
+const summary = Summary {
+  name: "gem",
+  point_count: 6,
+  triangle_count: 8,
+  patch_count: 3,
+  digest: gem().digest(),
+  edition: edition_of(gem_patches()),
+}
+
+fn framed(reply: Reply) -> List<u8> { frame.wrap(reply.encode()) }
+
+fn batch(number: u32, patch: Patch) -> List<u8> {
+  framed(:batch(Batch { number, missing_count: 2 - number, patches: [patch] }))
+}
+
+// Sends bytes to the collector, and expects this request next.
+fn exchange(bytes: [u8], request: Request) {
+  expect write_bytes("gallery", bytes, 5s).bytes() == frame.wrap(request.encode())
+}
+
+fn send_up_to_first_batch() {
+  exchange([], :open("gem"))
+  exchange(framed(:rough(summary, gem_patches()[0])), next)
+  exchange(batch(1, gem_patches()[1]), next)
+}
+
+test "a batch that's damaged or cut short is dropped, and asked for again" with scenarios {
+  scenarios.run(main, autostart: false, () => {
+    listen_at("gallery", 9000)
+    collector = main_host().start_command(command)
+    send_up_to_first_batch()
+
+    var bytes = batch(2, gem_patches()[2])
+    at = each(0..bytes.size)
+    if each(true, false) { bytes[at] ^= 1 } else { bytes.truncate(at) }
+    _ = write_bytes("gallery", bytes, 100ms)
+    listen_at("gallery", 9000)
+
+    held = bitmap.encode(BitSet.of([0, 1]))
+    exchange([], :resume(Bookmark { name: "gem", edition: summary.edition, last_batch: 1, held }))
+    exchange(framed(:resumed(1)), next)
+    _ = write_bytes("gallery", batch(2, gem_patches()[2]), 1s)
+    expect collector.wait_for_exit(1m) == 0
+    expect collector.stdout()
+      == "v 3 3 -3\nv 0 0 0\nv 9 0 0\nv 0 9 0\nv 0 0 9\nv 5 1 -3\n"
+        + "f 6 3 2\nf 2 3 5\nf 3 4 5\nf 4 2 5\nf 1 2 4\nf 1 4 3\nf 6 1 3\nf 6 2 1\n"
+  })
+}
+
+test "a wrong batch ends the download, with nothing written" with scenarios {
+  scenarios.run(main, autostart: false, () => {
+    listen_at("gallery", 9000)
+    collector = main_host().start_command(command)
+    send_up_to_first_batch()
+
+    var moved = copy gem_patches()[2]
+    moved.vertices[0].point.x += 1
+    (bytes, complaint) = each(
+      (batch(1, gem_patches()[2]), "doesn't follow the protocol"),
+      (framed(:complete), "doesn't follow the protocol"),
+      (batch(2, gem_patches()[1]), "refinement 1 was rejected: repeated"),
+      (batch(2, moved), "doesn't match its digest"),
+      (framed(:refused(:other_edition)), "the server said other_edition"),
+    )
+
+    _ = write_bytes("gallery", bytes, 1s)
+    expect collector.wait_for_exit(1m) == 1 and collector.stdout() == ""
+    expect collector.stderr().contains(complaint)
+  })
+}
+
+test "it gives up on a gallery that stays away" with scenarios {
+  scenarios.run(main, autostart: false, () => {
+    result = main_host().run_command(command)
+    expect result.exit_code == 1 and result.stderr.count("trying again") == 7
+  })
+}
