@@ -9,8 +9,8 @@ import /share/wire { Batch, BatchLimit, Bookmark, Refusal, Reply, Request, max_b
 import ./download { Download }
 import ./gallery { Exhibit }
 
-// The largest model has 2,000,000 patches, so its bookmark takes a quarter of this.
-const max_request_size = 1 << 20
+// The largest model has 2,000,000 patches, so its bookmark takes about 250,000 bytes.
+const max_request_size = 256 << 10
 
 // This covers finding a refinement, copying it into a reply and encoding it.
 const memory_per_refinement = 1024

@@ -1,23 +1,108 @@
-// Checks the built server on real sockets.
+// Checks the built programs on real sockets: the largest models, and many collectors at once.
 import exec
+import io
 import net
+import random
 import settings
-import server/listener
+import tasks
+import unix
+import server/listener { Connection }
+import /share/bitmap
 import /share/frame
-import /share/wire { Reply, Request }
+import /share/mesh { Point, max_triangles }
+import /share/replica { Replica }
+import /share/wire { Bookmark, Reply, Request, max_batch_size }
 
 fn main() {
-  program = Env.get("PROGRAM") else panic("PROGRAM isn't set")
   port = settings.port("PORT") else panic("PORT isn't set")
-  command = exec.any_program(program, ["--listen", "127.0.0.1:{port}"])
+  with_server(port, max_triangles, () => {
+    download(port, "knot", 0)  // It has the most patches, and so the largest bookmarks.
+    for name in ["head", "urchin"] { check_collector(port, name) }
+  })
+
+  with_server(port, 20_000, () => {
+    _ = tasks.map_index(100, seed => download(port, "head", seed))
+  })
+}
+
+fn with_server<E>(port: net.Port, triangles: Int, work: fn() fails E) {
+  program = Env.get("PROGRAM") else panic("PROGRAM isn't set")
+  command =
+    exec.any_program(program, ["--listen", "127.0.0.1:{port}", "--triangles", "{triangles}"])
   :started(server) = exec.start(command, exec.Start { output: :pipe, error: :inherit })
     else panic("the server didn't start")
   if Exec.stream(server, :output)?.next() is none { panic("the server didn't start") }
+  work()
 
+  // On Windows, :term is a kill.
+  stopped = exec.stop(server, :term, 10s)
+  if stopped is not :exited(0) and Process.system() is not :windows {
+    panic("the server didn't stop cleanly")
+  }
+}
+
+// Looks somewhere else for each batch, and resumes on a new connection after every 40.
+fn download(port: net.Port, name: Str, seed: Int) {
+  var rng = random.new(seed)
+  :rough(summary, rough) = with_connection(
+    port,
+    (edit connection) => ask(edit connection, :open(name)),
+  ) else panic("no rough shape")
+  var replica = Replica(summary.patch_count, summary.point_count, summary.triangle_count)
+  replica.apply(rough)
+
+  var last_batch: u32 = 0, is_complete = false
+  while not is_complete {
+    held = bitmap.encode(replica.held)
+    bookmark = Bookmark { name, edition: summary.edition, last_batch, held }
+    with_connection(port, (edit connection) => {
+      if ask(edit connection, :resume(bookmark)) is not :resumed(_) { panic("it didn't resume") }
+      for _ in 0..40 {
+        :batch(batch) =
+          ask(edit connection, :next(somewhere(edit rng), max_batch_size)) else panic("no batch")
+        if batch.number != last_batch + 1 { panic("a batch has the wrong number") }
+        for patch in batch.patches { replica.apply(patch) }
+        (last_batch, is_complete) = (batch.number, batch.missing_count == 0)
+        if is_complete { break }
+      }
+    })
+  }
+
+  finished = Bookmark {
+    name,
+    edition: summary.edition,
+    last_batch,
+    held: bitmap.encode(replica.held),
+  }
+
+  reply = with_connection(port, (edit connection) => ask(edit connection, :resume(finished)))
+  if reply != :resumed(0) { panic("a finished download didn't resume") }
+  if replica.to_mesh().digest() != summary.digest { panic("the download isn't the original") }
+}
+
+fn somewhere(edit rng: random.Rng) -> Point {
+  [x, y, z] = List.filled_by(3, _ => i32(rng.below(800_000) - 400_000)) else panic("three")
+  Point { x, y, z }
+}
+
+fn with_connection<T, E>(port: net.Port, talk: fn(edit Connection) -> T fails E) -> T {
   socket = net.connect("127.0.0.1", port)
   var connection = listener.wrap_outgoing(socket.id(), 60s)
-  connection.send(frame.wrap(Request.list.encode()))
-  if Reply.decode(frame.read(edit connection, 1 << 20)) is not :catalog(_) { panic("no catalog") }
+  talk(edit connection)
+}
 
-  if exec.stop(server, :term, 10s) is not :exited(0) { panic("the server didn't stop cleanly") }
+fn ask(edit connection: Connection, request: Request) -> Reply {
+  connection.send(frame.wrap(request.encode()))
+  Reply.decode(frame.read(edit connection, 1 << 20))
+}
+
+fn check_collector(port: net.Port, name: Str) {
+  programs = Env.get("BIN") else panic("BIN isn't set")
+  arguments: List<Text> = ["--server", "127.0.0.1:{port}", "--model", name, "--out", "model.obj"]
+  :started(collector) = exec.start(exec.any_program("{programs}/collect", arguments), exec.Start {
+    error: :inherit,
+  }) else panic("the collector didn't start")
+
+  if Exec.wait(collector) is not :exited(0) { panic("the collector failed") }
+  if io.read_text("model.obj").count("f ") != 3_995_148 { panic("the model isn't whole") }
 }
