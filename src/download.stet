@@ -58,13 +58,6 @@ pub fn Download.resume(exhibit: Exhibit, take held: BitSet, last_batch: u32) -> 
 
   var missing_count: Size = 0
   for number, patch in patches {
-    invariant missing_count == count_missing(held, number)
-    invariant every done in 0..number {
-      if held.has(done) {
-        every need in patches[done].needs { held.has(need) }
-      }
-    }
-
     if not held.has(number) {
       missing_count += 1
     } else if not patch.needs.all(need => held.has(need)) {

@@ -56,8 +56,6 @@ pub fn plan_batch(
   var batch = List<u32>()
   for at, goal in wanted {
     invariant is_in_order(sculpture.patches, old held, batch) and has_gained(old held, batch, held)
-    invariant count_missing(held, sculpture.patches.size)
-      == count_missing(old held, sculpture.patches.size) - batch.size
     invariant batch.size <= limit and every done in wanted[..at] { held.has(done) }
 
     while not held.has(goal) {
@@ -88,7 +86,6 @@ fn next_toward(sculpture: Sculpture, held: BitSet, goal: u32) -> u32 {
 
   var number = goal
   while sculpture.patches[number].needs.first_where(need => not held.has(need)) is some(need) {
-    invariant not held.has(number)
     decreases number
 
     number = need

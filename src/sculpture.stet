@@ -74,15 +74,7 @@ fn adds_every_point(original: Mesh, patches: [Patch]) -> Bool {
       }
     }
 
-    for vertex in patch.vertices {
-      invariant every id: Int {
-        if added.has(id) {
-          any other in patches { other.adds_point(id) }
-        }
-      }
-
-      added.add(vertex.id)
-    }
+    for vertex in patch.vertices { added.add(vertex.id) }
   }
 
   every id in 0..original.points.size { added.has(id) }
@@ -109,12 +101,10 @@ fn ends_with_original_triangles(original: Mesh, patches: [Patch]) -> Bool {
 
   var latest: List<Version?> = List.filled(original.triangles.size, none)
   for number, patch in patches {
-    invariant latest.size == original.triangles.size and has_real_versions(latest, patches)
     invariant is_tracked_below(latest, patches, number)
 
     for at, face in patch.faces {
       invariant latest.size == original.triangles.size and has_real_versions(latest, patches)
-      invariant is_tracked_below(latest, patches, number)
       invariant every done in patch.faces[..at] { is_tracked(latest, patches, number, done) }
 
       if latest[face.id] is some(last) and not patch.needs.any(need => need == last.patch) {
