@@ -12,3 +12,9 @@
 4. The part that I'm looking at is sharpened first.
 5. If my download breaks, it resumes from the detail that I hold, and ends with the full model.
 6. A damaged batch, or detail from some other model, never becomes part of my copy.
+
+## Other rules
+- `collect` keeps its progress in memory. It resumes when a connection breaks, but a new run starts from the rough shape.
+- `collect` treats 30 s of silence as a break, and gives up after eight tries in a row that bring no detail. It then writes nothing, and exits with 1.
+- In the OBJ file of an unfinished model, the points are numbered again without gaps.
+- Of two refinements that are equally near, the coarser comes first.
