@@ -2,7 +2,6 @@
 //
 // It works in rounds, and the merges of one round don't touch each other. That keeps the chains of
 // dependencies short, so sharpening one spot brings in little of the rest.
-import arrays
 import bitset { BitSet }
 import vectors { Vec3 }
 import /share/mesh { Mesh, Triangle }
@@ -153,7 +152,12 @@ fn Clay.normal(self, corners: Triangle) -> Vec3<F64> {
 }
 
 fn replace_corner(corners: Triangle, point: u32, target: u32) -> Triangle {
-  arrays.map(corners, corner => if corner == point { target } else { corner })
+  var replaced = corners
+  for edit corner in replaced {
+    if corner == point { corner = target }
+  }
+
+  replaced
 }
 
 // Returns these points and the triangles around them, as they are now. `link` fills in the rest.
