@@ -37,8 +37,13 @@ pub fn download(server: Peer, order: Order) -> Mesh {
   loop {
     batch_before = progress?.last_batch
     return download_on_one_connection(server, order, edit progress) catch Broken(broken) {
-      if progress?.last_batch != batch_before { retries.reset() }
-      if not retries.wait() { fail broken }
+      // A try that brought some detail isn't one of the eight.
+      if progress?.last_batch != batch_before {
+        retries.reset()
+      } else if not retries.wait() {
+        fail broken
+      }
+
       Log.line("trying again: {broken}")
       continue
     }

@@ -1,11 +1,11 @@
 // These tests play the server, so that it can send what the real one never would.
 import bitset { BitSet }
-import server/scenarios { close, listen_at, main_host, wait, write_bytes }
+import server/scenarios { HostProcess, listen_at, main_host, write_bytes }
 import /share/bitmap
 import /share/frame
 import /share/patch { Patch }
 import /share/samples { gem, gem_patches }
-import /share/wire { Batch, Bookmark, Reply, Request, Summary, edition_of }
+import /share/wire { Batch, Bookmark, Refusal, Reply, Request, Summary, edition_of }
 
 const command = "--server 127.0.0.1:9000 --model gem --look 1,-2,3 --batch-size 1"
 const next = Request.next(Point { x: 1, y: -2, z: 3 }, 1)
@@ -19,6 +19,9 @@ const summary = Summary {
   edition: edition_of(gem_patches()),
 }
 
+const gem_obj = "v 3 3 -3\nv 0 0 0\nv 9 0 0\nv 0 9 0\nv 0 0 9\nv 5 1 -3\n"
+  + "f 6 3 2\nf 2 3 5\nf 3 4 5\nf 4 2 5\nf 1 2 4\nf 1 4 3\nf 6 1 3\nf 6 2 1\n"
+
 fn framed(reply: Reply) -> List<u8> { frame.wrap(reply.encode()) }
 
 fn batch(number: u32, patch: Patch) -> List<u8> {
@@ -27,13 +30,27 @@ fn batch(number: u32, patch: Patch) -> List<u8> {
 
 // Sends bytes to the collector, and expects this request next.
 fn exchange(bytes: [u8], request: Request) {
-  expect write_bytes("gallery", bytes, 5s).bytes() == frame.wrap(request.encode())
+  expect write_bytes("gallery", bytes, 15s).bytes() == frame.wrap(request.encode())
 }
 
 fn send_up_to_first_batch() {
   exchange([], :open("gem"))
   exchange(framed(:rough(summary, gem_patches()[0])), next)
   exchange(batch(1, gem_patches()[1]), next)
+}
+
+fn resume_request(about: Summary, last_batch: u32) -> Request {
+  held = bitmap.encode(BitSet.of(List.filled_by(last_batch + 1, number => number)))
+  :resume(Bookmark { name: about.name, edition: about.edition, last_batch, held })
+}
+
+// Expects the collector to come back for the last refinement, and then to print the gem.
+fn expect_resume_after_first_batch(collector: HostProcess) {
+  listen_at("gallery", 9000)
+  exchange([], resume_request(summary, 1))
+  exchange(framed(:resumed(1)), next)
+  _ = write_bytes("gallery", batch(2, gem_patches()[2]), 1s)
+  expect collector.wait_for_exit(1m) == 0 and collector.stdout() == gem_obj
 }
 
 test "a batch that's damaged or cut short is dropped, and asked for again" with scenarios {
@@ -46,16 +63,7 @@ test "a batch that's damaged or cut short is dropped, and asked for again" with 
     at = each(0..bytes.size)
     if each(true, false) { bytes[at] ^= 1 } else { bytes.truncate(at) }
     _ = write_bytes("gallery", bytes, 100ms)
-    listen_at("gallery", 9000)
-
-    held = bitmap.encode(BitSet.of([0, 1]))
-    exchange([], :resume(Bookmark { name: "gem", edition: summary.edition, last_batch: 1, held }))
-    exchange(framed(:resumed(1)), next)
-    _ = write_bytes("gallery", batch(2, gem_patches()[2]), 1s)
-    expect collector.wait_for_exit(1m) == 0
-    expect collector.stdout()
-      == "v 3 3 -3\nv 0 0 0\nv 9 0 0\nv 0 9 0\nv 0 0 9\nv 5 1 -3\n"
-        + "f 6 3 2\nf 2 3 5\nf 3 4 5\nf 4 2 5\nf 1 2 4\nf 1 4 3\nf 6 1 3\nf 6 2 1\n"
+    expect_resume_after_first_batch(collector)
   })
 }
 
@@ -85,5 +93,81 @@ test "it gives up on a gallery that stays away" with scenarios {
   scenarios.run(main, autostart: false, () => {
     result = main_host().run_command(command)
     expect result.exit_code == 1 and result.stderr.count("trying again") == 7
+  })
+}
+
+test "it resumes after a refusal that a new connection may cure" with scenarios {
+  scenarios.run(main, autostart: false, () => {
+    listen_at("gallery", 9000)
+    collector = main_host().start_command(command)
+    send_up_to_first_batch()
+
+    refusal = each(Refusal.busy, Refusal.damaged_request)
+    expect write_bytes("gallery", framed(:refused(refusal)), 100ms).is_closed()
+    expect_resume_after_first_batch(collector)
+  })
+}
+
+test "30 s of silence is a break, even in the middle of a batch" with scenarios {
+  scenarios.run(main, autostart: false, () => {
+    listen_at("gallery", 9000)
+    collector = main_host().start_command(command)
+    send_up_to_first_batch()
+
+    start_of_batch = batch(2, gem_patches()[2])[..each(0, 2, 9)]
+    expect not write_bytes("gallery", start_of_batch, 29s).is_closed()
+    expect write_bytes("gallery", [], 2s).is_closed()
+    expect_resume_after_first_batch(collector)
+  })
+}
+
+// The gem, followed by refinements that change nothing, so that a download can break many times.
+fn long_gem_patches() -> List<Patch> {
+  gem_patches()
+    + List.filled_by(18, at => Patch { number: u32(at + 3), needs: [0], vertices: [], faces: [] })
+}
+
+test "any number of breaks is survived, if one try in every eight brings some detail"
+    with scenarios {
+  scenarios.run(main, autostart: false, () => {
+    patches = long_gem_patches()
+    about = Summary { ..summary, patch_count: 21, edition: edition_of(patches) }
+    listen_at("gallery", 9000)
+    collector = main_host().start_command(command)
+    exchange([], :open("gem"))
+    exchange(framed(:rough(about, patches[0])), next)
+
+    tries_for_each_batch = each(1, 8)
+    for patch in patches[1..] {
+      missing_count = 20 - patch.number
+      for _ in 0..tries_for_each_batch {
+        listen_at("gallery", 9000)
+        exchange([], resume_request(about, patch.number - 1))
+        exchange(framed(:resumed(missing_count + 1)), next)
+      }
+
+      reply = Reply.batch(Batch { number: patch.number, missing_count, patches: [patch] })
+      _ = write_bytes("gallery", framed(reply), 1s)
+    }
+
+    expect collector.wait_for_exit(1m) == 0 and collector.stdout() == gem_obj
+  })
+}
+
+test "it gives up after eight tries in a row that bring no detail" with scenarios {
+  scenarios.run(main, autostart: false, () => {
+    listen_at("gallery", 9000)
+    collector = main_host().start_command(command)
+    send_up_to_first_batch()
+
+    for _ in 0..8 {
+      listen_at("gallery", 9000)
+      exchange([], resume_request(summary, 1))
+      exchange(framed(:resumed(1)), next)
+    }
+
+    listen_at("gallery", 9000)
+    expect write_bytes("gallery", [], 1m).bytes().is_empty()
+    expect collector.wait_for_exit(1s) == 1 and collector.stdout() == ""
   })
 }
