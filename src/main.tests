@@ -297,3 +297,30 @@ test "whatever happens to the server or the network for a while, the collector g
     }
   })
 }
+
+// A scene's server has no memory limit, so it would never be full by itself.
+fn serve_two_callers() -> u8 {
+  serve(listener.Options { ..talk.options, max_connections: 2 }) catch _ { return 1 }
+  0
+}
+
+test "a full server says that it's busy, and the collector gets its turn later" with scenarios {
+  settings: [Str] = ["--listen", "0.0.0.0:8090", "--triangles", "1000"]
+  scenarios.run(
+    serve_two_callers,
+    settings: settings,
+    other_programs: _ => collector.main(),
+    () => {
+      for caller in ["ann", "bob"] { _ = open(caller, :head) }
+      refusal = write_bytes("late", framed(:list), 10s)
+      expect replies_in(refusal.bytes()) == [:refused(:busy)] and refusal.is_closed()
+
+      download = host("desk").start_command("--server server:8090 --model head", program: "collect")
+      wait(6s)
+      close("ann")
+      expect download.wait_for_exit(1m) == 0 and download.stdout() == obj_of(original(:head))
+      expect download.stderr().contains("the server said busy")
+      expect ask("bob", :next(nose, 1)) is :batch(_)
+    },
+  )
+}
