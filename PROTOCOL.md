@@ -47,7 +47,7 @@ Any request may get `X` and one of these texts, and then the server closes the c
 
 | Text | Meaning |
 |-|-|
-| `bad_request` | The frame is too large, or isn't a request, or has a number out of range |
+| `bad_request` | The frame is too large, or isn't a request, or has a number out of range. If yours was sound, its size was damaged, so connect again and resume |
 | `damaged_request` | Its CRC is wrong. Connect again and resume |
 | `unknown_model` | No model has that name |
 | `nothing_open` | `N` came before `O` or `R` |

@@ -241,6 +241,23 @@ test "a bad frame is refused, and nothing after it is answered" with scenarios {
   })
 }
 
+// The collector tries again after each of these outcomes.
+test "a request with any one byte damaged is never acted on" with scenarios {
+  with_server(() => {
+    request = framed(:open("head"))
+    for at in 0..request.size {
+      var damaged = copy request
+      damaged[at] ^= 1
+      match at {
+        0 => expect_refusal("ann-{at}", damaged, :bad_request)  // Its size is over the limit.
+        // It waits for more.
+        1..=3 => expect write_bytes("ann-{at}", damaged, 1s).bytes().is_empty()
+        else => expect_refusal("ann-{at}", damaged, :damaged_request)
+      }
+    }
+  })
+}
+
 test "a shutdown doesn't wait for an idle caller" with scenarios {
   with_server(() => {
     expect ask("ann", :list) is :catalog(_)

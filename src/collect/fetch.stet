@@ -122,7 +122,11 @@ fn ask(edit connection: Connection, request: Request) -> Reply {
 
   match Reply.decode(body) catch _ { fail unexpected_reply() } {
     :refused(refusal) => {
-      if refusal is :busy | :damaged_request { fail Broken { cause: "the server said {refusal}" } }
+      // A frame whose size was damaged on the way may be refused as too large.
+      if refusal is :busy | :damaged_request | :bad_request {
+        fail Broken { cause: "the server said {refusal}" }
+      }
+
       fail error.other("the server said {refusal}")
     }
     reply => reply

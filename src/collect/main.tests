@@ -102,7 +102,7 @@ test "it resumes after a refusal that a new connection may cure" with scenarios 
     collector = main_host().start_command(command)
     send_up_to_first_batch()
 
-    refusal = each(Refusal.busy, Refusal.damaged_request)
+    refusal = each(Refusal.busy, Refusal.damaged_request, Refusal.bad_request)
     expect write_bytes("gallery", framed(:refused(refusal)), 100ms).is_closed()
     expect_resume_after_first_batch(collector)
   })
