@@ -19,6 +19,16 @@ pub type Triangle = [u32; 3]
 // A point's id is its position in `points`, and a triangle's is its position in `triangles`.
 pub data Mesh { points: List<Point>, triangles: List<Triangle> }
 
+// Each triangle refers to three distinct points of the mesh.
+pub spec fn has_sound_triangles(mesh: Mesh) -> Bool {
+  every corners in mesh.triangles { is_sound(corners, mesh.points.size) }
+}
+
+pub spec fn is_sound(corners: Triangle, point_count: Int) -> Bool {
+  [a, b, c] = corners
+  a != b and b != c and a != c and a < point_count and b < point_count and c < point_count
+}
+
 pub type Digest = [u8; 32]
 
 // The SHA-256 of the points' coordinates and then the triangles' corners, each as four bytes with

@@ -1,6 +1,6 @@
 // A collector's copy of a model, which checks each patch before it takes it.
 import bitset { BitSet }
-import ./mesh { Mesh, Point, Triangle }
+import ./mesh { Mesh, Point, Triangle, has_sound_triangles, is_sound }
 import ./patch { Face, Patch, Vertex }
 
 pub type Replica {
@@ -103,16 +103,88 @@ pub fn Replica.has_point(self, id: u32) -> Bool { id < @points.size and @points[
 // Returns what it holds so far. Points keep their order, and are numbered again without the gaps,
 // so the ids are the original ones once none is missing.
 pub fn Replica.to_mesh(self) -> Mesh {
+  // It has the points and triangles that are held and no others, each under its new id.
+  claim result.points.size == count_held(@points, @points.size)
+  claim result.triangles.size == count_held(@triangles, @triangles.size)
+  claim has_points_below(@points, @points.size, result.points)
+  claim has_triangles_below(self, @triangles.size, result.triangles)
+
+  claim has_sound_triangles(result)
+  claim every original: Mesh {
+    if is_copy_of(self, original) { result == original }
+  }
+
   var points = List<Point>(), new_ids = List<u32>()
-  for slot in @points {
+  for at, slot in @points {
+    invariant points.size == count_held(@points, at) and has_points_below(@points, at, points)
+    invariant new_ids.size == at and every id in 0..at { new_ids[id] == count_held(@points, id) }
+
     new_ids.push(u32(points.size))
     if slot is some(point) { points.push(point) }
   }
 
   var triangles = List<Triangle>()
-  for slot in @triangles {
+  for at, slot in @triangles {
+    invariant triangles.size == count_held(@triangles, at)
+    invariant has_triangles_below(self, at, triangles)
+    invariant every corners in triangles { is_sound(corners, points.size) }
+
     if slot is some([a, b, c]) { triangles.push([new_ids[a], new_ids[b], new_ids[c]]) }
   }
 
+  proof keeps_ids_without_gaps(@points, @points.size)
+  proof keeps_ids_without_gaps(@triangles, @triangles.size)
   Mesh { points, triangles }
+}
+
+pub spec fn is_copy_of(replica: Replica, original: Mesh) -> Bool {
+  replica.points.size == original.points.size
+    and replica.triangles.size == original.triangles.size
+    and (every id, point in original.points { replica.points[id] == point })
+    and (every id, corners in original.triangles { replica.triangles[id] == corners })
+}
+
+// How many of the first `end` slots are filled. That's also the new id of what's in slot `end`.
+pub spec fn count_held<T: Exact>(slots: [T?], end: Int) -> Int {
+  claim 0 <= result <= max(end, 0)
+
+  if end <= 0 { return 0 }
+  count_held(slots, end - 1) + if end <= slots.size and slots[end - 1] is not none { 1 } else { 0 }
+}
+
+pub spec fn has_points_below(slots: [Point?], end: Int, points: [Point]) -> Bool {
+  every id, slot in slots {
+    if id < end and slot is some(point) {
+      count_held(slots, id) < points.size and points[count_held(slots, id)] == point
+    }
+  }
+}
+
+pub spec fn has_triangles_below(replica: Replica, end: Int, triangles: [Triangle]) -> Bool {
+  every id, slot in replica.triangles {
+    if id < end and slot is some(corners) {
+      new_id = count_held(replica.triangles, id)
+      new_id < triangles.size and every at in 0..3 {
+        triangles[new_id][at] == count_held(replica.points, corners[at])
+      }
+    }
+  }
+}
+
+proof fn new_ids_keep_order<T: Exact>(slots: [T?], id: Int, later: Int) {
+  about count_held(slots, id), count_held(slots, later)
+  claim if 0 <= id < later and id < slots.size and slots[id] is not none {
+    count_held(slots, id) < count_held(slots, later)
+  }
+
+  if later > 0 { new_ids_keep_order(slots, id, later - 1) }
+}
+
+proof fn keeps_ids_without_gaps<T: Exact>(slots: [T?], end: Int) {
+  require 0 <= end <= slots.size
+  claim if slots.all(slot => slot is not none) {
+    every id in 0..=end { count_held(slots, id) == id }
+  }
+
+  if end > 0 { keeps_ids_without_gaps(slots, end - 1) }
 }

@@ -1,8 +1,8 @@
 // The proof that the server's batches rebuild the original. It connects the server's own Download
 // to a collector's own Replica, with no network between them. Only tests run it.
 import bitset { BitSet }
-import /share/mesh { Mesh, Point }
-import /share/replica { Rejection, Replica }
+import /share/mesh { Point }
+import /share/replica { Rejection, Replica, is_copy_of }
 import /share/wire { BatchLimit, Refusal }
 import ./download { Download }
 import ./gallery { Exhibit }
@@ -53,13 +53,6 @@ pub fn collect(exhibit: Exhibit, views: [View]) -> (Replica, Size) {
 }
 
 pub spec fn whole_count(views: [View]) -> Int { views.count(view => view.broken_after is none) }
-
-pub spec fn is_copy_of(replica: Replica, original: Mesh) -> Bool {
-  replica.points.size == original.points.size
-    and replica.triangles.size == original.triangles.size
-    and (every id, point in original.points { replica.points[id] == point })
-    and (every id, corners in original.triangles { replica.triangles[id] == corners })
-}
 
 // The replica has the points of the patches that it holds, and all that those need. Each of its
 // triangles is either as it was in the scan, or is still to be set by a patch that it lacks.
