@@ -63,7 +63,20 @@ pub type Refusal =
 
 pub data Malformed {}
 
+// Each part of a message has a spec function that gives its bytes. Its writer claims to add those,
+// and its reader claims that if they come next, it returns the same value and moves past them.
+pub spec fn request_bytes(request: Request) -> List<u8> {
+  match request {
+    :list => ['L']
+    :open(name) => ['O'] + sized_bytes(name.bytes)
+    :next(focus, limit) => ['N'] + point_bytes(focus) + leb128.encoding(limit)
+    :resume(bookmark) => ['R'] + bookmark_bytes(bookmark)
+  }
+}
+
 pub fn Request.encode(self) -> List<u8> {
+  claim result == request_bytes(self)
+
   var out = List<u8>()
   match self {
     :list => out.push('L')
@@ -78,10 +91,7 @@ pub fn Request.encode(self) -> List<u8> {
     }
     :resume(bookmark) => {
       out.push('R')
-      cursor.put_length_prefixed(edit out, bookmark.name)
-      out.extend(bookmark.edition)
-      leb128.put(edit out, bookmark.last_batch)
-      cursor.put_length_prefixed(edit out, bookmark.held)
+      put_bookmark(edit out, bookmark)
     }
   }
 
@@ -89,6 +99,10 @@ pub fn Request.encode(self) -> List<u8> {
 }
 
 pub fn Request.decode(body: [u8]) -> Request {
+  claim every request: Request {
+    if body == request_bytes(request) { succeeds and result == request }
+  }
+
   read_whole(body, (edit input) => match input.u8() {
     'L' => Request.list
     'O' => Request.open(read_text(edit input))
@@ -96,14 +110,14 @@ pub fn Request.decode(body: [u8]) -> Request {
       read_point(edit input),
       BatchLimit.of(input.varint()) else fail Malformed {},
     )
-    'R' => Request.resume(Bookmark {
-      name: read_text(edit input),
-      edition: read_digest(edit input),
-      last_batch: read_u32(edit input),
-      held: input.length_prefixed(),
-    })
+    'R' => Request.resume(read_bookmark(edit input))
     else => fail Malformed {}
   })
+}
+
+// A request reads back as it was written.
+pub proof fn request_reads_back(request: Request) {
+  claim Request.decode(request.encode()) == request
 }
 
 pub fn Reply.encode(self) -> List<u8> {
@@ -163,6 +177,37 @@ pub fn edition_of(patches: [Patch]) -> Digest {
   }
 
   hash.digest()
+}
+
+spec fn bookmark_bytes(bookmark: Bookmark) -> List<u8> {
+  sized_bytes(bookmark.name.bytes)
+    + bookmark.edition
+    + leb128.encoding(bookmark.last_batch)
+    + sized_bytes(bookmark.held)
+}
+
+fn put_bookmark(edit out: List<u8>, bookmark: Bookmark) {
+  claim out == old out + bookmark_bytes(bookmark)
+
+  cursor.put_length_prefixed(edit out, bookmark.name)
+  out.extend(bookmark.edition)
+  leb128.put(edit out, bookmark.last_batch)
+  cursor.put_length_prefixed(edit out, bookmark.held)
+}
+
+fn read_bookmark(edit input: Cursor) -> Bookmark {
+  claim every bookmark: Bookmark {
+    if (old input.rest).starts_with(bookmark_bytes(bookmark)) {
+      succeeds and result == bookmark and old input.rest == bookmark_bytes(bookmark) + input.rest
+    }
+  }
+
+  Bookmark {
+    name: read_text(edit input),
+    edition: read_digest(edit input),
+    last_batch: read_u32(edit input),
+    held: read_bytes(edit input),
+  }
 }
 
 fn put_summary(edit out: List<u8>, summary: Summary) {
@@ -230,11 +275,43 @@ fn read_id(edit input: Cursor, edit last: u32) -> u32 {
   last
 }
 
+spec fn signed_bytes(number: Int) -> List<u8> {
+  leb128.encoding(if number >= 0 { 2 * number } else { -2 * number - 1 })
+}
+
+fn put_signed(edit out: List<u8>, number: Int) {
+  claim out == old out + signed_bytes(number)
+
+  leb128.put_zigzag(edit out, number)
+}
+
+fn read_signed(edit input: Cursor) -> Int {
+  claim every number: Int {
+    if (old input.rest).starts_with(signed_bytes(number)) {
+      succeeds and result == number and old input.rest == signed_bytes(number) + input.rest
+    }
+  }
+
+  input.zigzag_varint()
+}
+
+spec fn point_bytes(point: Point) -> List<u8> {
+  signed_bytes(point.x) + signed_bytes(point.y) + signed_bytes(point.z)
+}
+
 fn put_point(edit out: List<u8>, point: Point) {
-  for coordinate in [point.x, point.y, point.z] { leb128.put_zigzag(edit out, coordinate) }
+  claim out == old out + point_bytes(point)
+
+  for coordinate in [point.x, point.y, point.z] { put_signed(edit out, coordinate) }
 }
 
 fn read_point(edit input: Cursor) -> Point {
+  claim every point: Point {
+    if (old input.rest).starts_with(point_bytes(point)) {
+      succeeds and result == point and old input.rest == point_bytes(point) + input.rest
+    }
+  }
+
   Point {
     x: read_coordinate(edit input),
     y: read_coordinate(edit input),
@@ -243,10 +320,22 @@ fn read_point(edit input: Cursor) -> Point {
 }
 
 fn read_coordinate(edit input: Cursor) -> Coordinate {
-  Coordinate.of(input.zigzag_varint()) else fail Malformed {}
+  claim every coordinate: Coordinate {
+    if (old input.rest).starts_with(signed_bytes(coordinate)) {
+      succeeds and result == coordinate and old input.rest == signed_bytes(coordinate) + input.rest
+    }
+  }
+
+  Coordinate.of(read_signed(edit input)) else fail Malformed {}
 }
 
 fn read_digest(edit input: Cursor) -> Digest {
+  claim every expected: Digest {
+    if (old input.rest).starts_with(expected) {
+      succeeds and result == expected and old input.rest == expected + input.rest
+    }
+  }
+
   var digest: Digest = [0; 32]
   digest.copy_from(input.bytes(digest.size))
   digest
@@ -264,11 +353,39 @@ fn read_list<T: Owned, E>(edit input: Cursor, read_item: fn(edit Cursor) -> T fa
   items
 }
 
-fn read_u32(edit input: Cursor) -> u32 { u32.of(input.varint()) else fail Malformed {} }
+fn read_u32(edit input: Cursor) -> u32 {
+  claim every number: u32 {
+    if (old input.rest).starts_with(leb128.encoding(number)) {
+      succeeds and result == number and old input.rest == leb128.encoding(number) + input.rest
+    }
+  }
+
+  u32.of(input.varint()) else fail Malformed {}
+}
 
 fn read_count(edit input: Cursor) -> Count { Count.of(input.varint()) else fail Malformed {} }
 
-fn read_text(edit input: Cursor) -> Text { input.length_prefixed().utf8() else fail Malformed {} }
+spec fn sized_bytes(bytes: [u8]) -> List<u8> { leb128.encoding(bytes.size) + bytes }
+
+fn read_bytes(edit input: Cursor) -> List<u8> {
+  claim every bytes: List<u8> {
+    if (old input.rest).starts_with(sized_bytes(bytes)) {
+      succeeds and result == bytes and old input.rest == sized_bytes(bytes) + input.rest
+    }
+  }
+
+  input.length_prefixed()
+}
+
+fn read_text(edit input: Cursor) -> Text {
+  claim every text: Text {
+    if (old input.rest).starts_with(sized_bytes(text.bytes)) {
+      succeeds and result == text and old input.rest == sized_bytes(text.bytes) + input.rest
+    }
+  }
+
+  input.length_prefixed().utf8() else fail Malformed {}
+}
 
 fn read_whole<T: Owned>(
   body: [u8],
