@@ -6,6 +6,8 @@ import sha256 { Sha256 }
 import ./mesh { Coordinate, Digest, Point, max_triangles }
 import ./patch { Face, Patch, Vertex }
 
+part wire_patch
+
 pub const max_batch_size = 4096
 
 // The most refinements that a caller wants in one batch.
@@ -228,51 +230,6 @@ fn read_summary(edit input: Cursor) -> Summary {
     digest: read_digest(edit input),
     edition: read_digest(edit input),
   }
-}
-
-// The ids in one patch tend to be close together, so each is written as its difference from the
-// last one of its kind.
-fn put_patch(edit out: List<u8>, patch: Patch) {
-  var last_need: u32 = 0, last_point: u32 = 0, last_face: u32 = 0
-  leb128.put(edit out, patch.number)
-  put_list(edit out, patch.needs, (edit bytes, need) => put_id(edit bytes, need, edit last_need))
-  put_list(edit out, patch.vertices, (edit bytes, vertex) => {
-    put_id(edit bytes, vertex.id, edit last_point)
-    put_point(edit bytes, vertex.point)
-  })
-
-  put_list(edit out, patch.faces, (edit bytes, face) => {
-    put_id(edit bytes, face.id, edit last_face)
-    for corner in face.corners { put_id(edit bytes, corner, edit last_point) }
-  })
-}
-
-fn read_patch(edit input: Cursor) -> Patch {
-  var last_need: u32 = 0, last_point: u32 = 0, last_face: u32 = 0
-  number = read_u32(edit input)
-  needs = read_list(edit input, (edit rest) => read_id(edit rest, edit last_need))
-  vertices = read_list(edit input, (edit rest) => {
-    Vertex { id: read_id(edit rest, edit last_point), point: read_point(edit rest) }
-  })
-
-  faces = read_list(edit input, (edit rest) => {
-    var face = Face { id: read_id(edit rest, edit last_face), corners: [0; 3] }
-    for edit corner in face.corners { corner = read_id(edit rest, edit last_point) }
-    face
-  })
-
-  Patch { number, needs, vertices, faces }
-}
-
-fn put_id(edit out: List<u8>, id: u32, edit last: u32) {
-  leb128.put_zigzag(edit out, Int(id) - last)
-  last = id
-}
-
-fn read_id(edit input: Cursor, edit last: u32) -> u32 {
-  id = input.zigzag_varint().checked_add(last) else fail Malformed {}
-  last = u32.of(id) else fail Malformed {}
-  last
 }
 
 spec fn signed_bytes(number: Int) -> List<u8> {
