@@ -122,12 +122,28 @@ pub proof fn request_reads_back(request: Request) {
   claim Request.decode(request.encode()) == request
 }
 
+pub spec fn reply_bytes(reply: Reply) -> List<u8> {
+  match reply {
+    :catalog(summaries) => ['C'] + summaries_bytes(summaries)
+    :rough(summary, patch) => ['S'] + summary_bytes(summary) + patch_bytes(patch)
+    :batch(batch) => ['B']
+      + leb128.encoding(batch.number)
+      + leb128.encoding(batch.missing_count)
+      + patches_bytes(batch.patches)
+    :complete => ['D']
+    :resumed(missing_count) => ['A'] + leb128.encoding(missing_count)
+    :refused(refusal) => ['X'] + sized_bytes(refusal.name.bytes)
+  }
+}
+
 pub fn Reply.encode(self) -> List<u8> {
+  claim result == reply_bytes(self)
+
   var out = List<u8>()
   match self {
     :catalog(summaries) => {
       out.push('C')
-      put_list(edit out, summaries, put_summary)
+      put_summaries(edit out, summaries)
     }
     :rough(summary, patch) => {
       out.push('S')
@@ -138,7 +154,7 @@ pub fn Reply.encode(self) -> List<u8> {
       out.push('B')
       leb128.put(edit out, batch.number)
       leb128.put(edit out, batch.missing_count)
-      put_list(edit out, batch.patches, put_patch)
+      put_patches(edit out, batch.patches)
     }
     :complete => out.push('D')
     :resumed(missing_count) => {
@@ -155,13 +171,17 @@ pub fn Reply.encode(self) -> List<u8> {
 }
 
 pub fn Reply.decode(body: [u8]) -> Reply {
+  claim every reply: Reply {
+    if body == reply_bytes(reply) { succeeds and result == reply }
+  }
+
   read_whole(body, (edit input) => match input.u8() {
-    'C' => Reply.catalog(read_list(edit input, read_summary))
+    'C' => Reply.catalog(read_summaries(edit input))
     'S' => Reply.rough(read_summary(edit input), read_patch(edit input))
     'B' => Reply.batch(Batch {
       number: read_u32(edit input),
       missing_count: read_u32(edit input),
-      patches: read_list(edit input, read_patch),
+      patches: read_patches(edit input),
     })
     'D' => Reply.complete
     'A' => Reply.resumed(read_u32(edit input))
@@ -169,6 +189,9 @@ pub fn Reply.decode(body: [u8]) -> Reply {
     else => fail Malformed {}
   })
 }
+
+// A reply reads back as it was written.
+pub proof fn reply_reads_back(reply: Reply) { claim Reply.decode(reply.encode()) == reply }
 
 pub fn edition_of(patches: [Patch]) -> Digest {
   var hash = Sha256.new(), bytes = List<u8>()
@@ -212,7 +235,18 @@ fn read_bookmark(edit input: Cursor) -> Bookmark {
   }
 }
 
+spec fn summary_bytes(summary: Summary) -> List<u8> {
+  sized_bytes(summary.name.bytes)
+    + leb128.encoding(summary.point_count)
+    + leb128.encoding(summary.triangle_count)
+    + leb128.encoding(summary.patch_count)
+    + summary.digest
+    + summary.edition
+}
+
 fn put_summary(edit out: List<u8>, summary: Summary) {
+  claim out == old out + summary_bytes(summary)
+
   cursor.put_length_prefixed(edit out, summary.name)
   leb128.put(edit out, summary.point_count)
   leb128.put(edit out, summary.triangle_count)
@@ -222,6 +256,12 @@ fn put_summary(edit out: List<u8>, summary: Summary) {
 }
 
 fn read_summary(edit input: Cursor) -> Summary {
+  claim every summary: Summary {
+    if (old input.rest).starts_with(summary_bytes(summary)) {
+      succeeds and result == summary and old input.rest == summary_bytes(summary) + input.rest
+    }
+  }
+
   Summary {
     name: read_text(edit input),
     point_count: read_count(edit input),
@@ -230,6 +270,87 @@ fn read_summary(edit input: Cursor) -> Summary {
     digest: read_digest(edit input),
     edition: read_digest(edit input),
   }
+}
+
+spec fn summaries_bytes(summaries: [Summary]) -> List<u8> {
+  leb128.encoding(summaries.size) + summaries.flat_map(summary_bytes)
+}
+
+fn put_summaries(edit out: List<u8>, summaries: [Summary]) {
+  claim out == old out + summaries_bytes(summaries)
+
+  leb128.put(edit out, u64(summaries.size))
+  for at, summary in summaries {
+    invariant out
+      == old out + leb128.encoding(summaries.size) + summaries[..at].flat_map(summary_bytes)
+
+    put_summary(edit out, summary)
+  }
+}
+
+fn read_summaries(edit input: Cursor) -> List<Summary> {
+  claim every summaries: List<Summary> {
+    if (old input.rest).starts_with(summaries_bytes(summaries)) {
+      succeeds and result == summaries and old input.rest == summaries_bytes(summaries) + input.rest
+    }
+  }
+
+  count = input.varint_size()
+  var found = List<Summary>()
+  for at in 0..count {
+    invariant every summaries: List<Summary> {
+      if (old input.rest).starts_with(summaries_bytes(summaries)) {
+        count == summaries.size
+          and found == summaries[..at]
+          and old input.rest
+            == leb128.encoding(count) + summaries[..at].flat_map(summary_bytes) + input.rest
+      }
+    }
+
+    found.push(read_summary(edit input))
+  }
+
+  found
+}
+
+spec fn patches_bytes(patches: [Patch]) -> List<u8> {
+  leb128.encoding(patches.size) + patches.flat_map(patch_bytes)
+}
+
+fn put_patches(edit out: List<u8>, patches: [Patch]) {
+  claim out == old out + patches_bytes(patches)
+
+  leb128.put(edit out, u64(patches.size))
+  for at, patch in patches {
+    invariant out == old out + leb128.encoding(patches.size) + patches[..at].flat_map(patch_bytes)
+
+    put_patch(edit out, patch)
+  }
+}
+
+fn read_patches(edit input: Cursor) -> List<Patch> {
+  claim every patches: List<Patch> {
+    if (old input.rest).starts_with(patches_bytes(patches)) {
+      succeeds and result == patches and old input.rest == patches_bytes(patches) + input.rest
+    }
+  }
+
+  count = input.varint_size()
+  var found = List<Patch>()
+  for at in 0..count {
+    invariant every patches: List<Patch> {
+      if (old input.rest).starts_with(patches_bytes(patches)) {
+        count == patches.size
+          and found == patches[..at]
+          and old input.rest
+            == leb128.encoding(count) + patches[..at].flat_map(patch_bytes) + input.rest
+      }
+    }
+
+    found.push(read_patch(edit input))
+  }
+
+  found
 }
 
 spec fn signed_bytes(number: Int) -> List<u8> {
@@ -298,18 +419,6 @@ fn read_digest(edit input: Cursor) -> Digest {
   digest
 }
 
-fn put_list<T>(edit out: List<u8>, items: [T], put_item: fn(edit List<u8>, T)) {
-  leb128.put(edit out, u64(items.size))
-  for item in items { put_item(edit out, item) }
-}
-
-// The list grows as its items are read, so a false count can't make it take much memory.
-fn read_list<T: Owned, E>(edit input: Cursor, read_item: fn(edit Cursor) -> T fails E) -> List<T> {
-  var items = List<T>()
-  for _ in 0..input.varint_size() { items.push(read_item(edit input)) }
-  items
-}
-
 fn read_u32(edit input: Cursor) -> u32 {
   claim every number: u32 {
     if (old input.rest).starts_with(leb128.encoding(number)) {
@@ -320,7 +429,15 @@ fn read_u32(edit input: Cursor) -> u32 {
   u32.of(input.varint()) else fail Malformed {}
 }
 
-fn read_count(edit input: Cursor) -> Count { Count.of(input.varint()) else fail Malformed {} }
+fn read_count(edit input: Cursor) -> Count {
+  claim every count: Count {
+    if (old input.rest).starts_with(leb128.encoding(count)) {
+      succeeds and result == count and old input.rest == leb128.encoding(count) + input.rest
+    }
+  }
+
+  Count.of(input.varint()) else fail Malformed {}
+}
 
 spec fn sized_bytes(bytes: [u8]) -> List<u8> { leb128.encoding(bytes.size) + bytes }
 
