@@ -6,7 +6,7 @@ import sha256 { Sha256 }
 import ./mesh { Coordinate, Digest, Point, max_triangles }
 import ./patch { Face, Patch, Vertex }
 
-part wire_fields, wire_patch
+part wire_edition, wire_fields, wire_patch
 
 pub const max_batch_size = 4096
 
@@ -192,17 +192,6 @@ pub fn Reply.decode(body: [u8]) -> Reply {
 
 // A reply reads back as it was written.
 pub proof fn reply_reads_back(reply: Reply) { claim Reply.decode(reply.encode()) == reply }
-
-pub fn edition_of(patches: [Patch]) -> Digest {
-  var hash = Sha256.new(), bytes = List<u8>()
-  for patch in patches {
-    bytes.clear()
-    put_patch(edit bytes, patch)
-    hash.add(bytes)
-  }
-
-  hash.digest()
-}
 
 spec fn bookmark_bytes(bookmark: Bookmark) -> List<u8> {
   sized_bytes(bookmark.name.bytes)

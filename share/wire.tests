@@ -56,3 +56,56 @@ test "replies have the documented bytes" {
   expect Reply.resumed(9).encode() == ['A', 9]
   expect Reply.refused(:busy).encode() == concat(["X", [4], "busy"])
 }
+
+type Change =
+  | number
+  | need
+  | one_more_need
+  | one_less_need
+  | point_id
+  | x
+  | y
+  | z
+  | one_more_point
+  | triangle_id
+  | first_corner
+  | second_corner
+  | third_corner
+  | one_less_triangle
+  | order_of_triangles
+  | triangle_moved_to_another_patch
+  | one_more_patch
+  | one_less_patch
+  | order_of_patches
+
+test "the edition changes with every kind of change to a patch" {
+  var patches = gem_patches()
+  at = each(1, 2)
+  match each(Change.all) {
+    :number => patches[at].number += 1
+    :need => patches[at].needs[0] += 1
+    :one_more_need => patches[at].needs.push(0)
+    :one_less_need => _ = patches[at].needs.pop()
+    :point_id => patches[at].vertices[0].id += 1
+    :x => patches[at].vertices[0].point.x *= -1
+    :y => patches[at].vertices[0].point.y *= -1
+    :z => patches[at].vertices[0].point.z *= -1
+    :one_more_point => patches[at].vertices.push(Vertex { id: 0, point: point(0, 0, 0) })
+    :triangle_id => patches[at].faces[2].id += 1
+    :first_corner => patches[at].faces[2].corners[0] += 1
+    :second_corner => patches[at].faces[2].corners[1] += 1
+    :third_corner => patches[at].faces[2].corners[2] += 1
+    :one_less_triangle => _ = patches[at].faces.pop()
+    :order_of_triangles => patches[at].faces.swap(0, 1)
+    :triangle_moved_to_another_patch => {
+      moved = patches[at - 1].faces.remove(2)
+      patches[at].faces.insert(0, moved)
+    }
+    :one_more_patch =>
+      patches.insert(at + 1, Patch { number: 0, needs: [], vertices: [], faces: [] })
+    :one_less_patch => _ = patches.remove(at)
+    :order_of_patches => patches.swap(at - 1, at)
+  }
+
+  expect edition_of(patches) != edition_of(gem_patches())
+}

@@ -91,6 +91,7 @@ fn read_needs(edit input: Cursor) -> List<u32> {
   count = input.varint_size()
   var found = List<u32>()
   for at in 0..count {
+    invariant found.size + input.rest.size < old input.rest.size
     invariant every needs: List<u32> {
       if (old input.rest).starts_with(needs_bytes(needs)) {
         count == needs.size
@@ -159,6 +160,7 @@ fn read_vertices(edit input: Cursor) -> List<Vertex> {
   count = input.varint_size()
   var found = List<Vertex>()
   for at in 0..count {
+    invariant found.size + input.rest.size < old input.rest.size
     invariant every vertices: List<Vertex> {
       if (old input.rest).starts_with(vertices_bytes(vertices)) {
         count == vertices.size
@@ -250,6 +252,7 @@ fn read_faces(edit input: Cursor, start: u32) -> List<Face> {
   count = input.varint_size()
   var found = List<Face>(), last_id: u32 = 0, last_point = start
   for at in 0..count {
+    invariant found.size + input.rest.size < old input.rest.size
     invariant every faces: List<Face> {
       if (old input.rest).starts_with(faces_bytes(faces, start)) {
         count == faces.size
