@@ -5,7 +5,13 @@ import server/listener
 
 pub type Error = too_large | damaged
 
+pub spec fn frame_bytes(body: [u8]) -> List<u8> {
+  big_endian_bytes(body.size, 4) + body + big_endian_bytes(crc.crc32_of(0, body), 4)
+}
+
 pub fn wrap(body: [u8]) -> List<u8> {
+  claim result == frame_bytes(body)
+
   var frame = List<u8>()
   frame.put_be32(u32(body.size))
   frame.extend(body)
@@ -15,6 +21,18 @@ pub fn wrap(body: [u8]) -> List<u8> {
 
 // Returns the body of the next frame, once all of it has arrived and passed its check.
 pub fn read(edit connection: listener.Connection, max_size: Size) -> List<u8> {
+  // What it took from the connection is exactly the frame of what it returns, CRC included.
+  claim if succeeds {
+    connection.consumed == old connection.consumed + frame_bytes(result)
+  }
+
+  // It only calls a frame damaged if it is.
+  claim if fails Error.damaged {
+    every sent: List<u8> {
+      connection.consumed != old connection.consumed + frame_bytes(sent)
+    }
+  }
+
   size = read_number(edit connection)
   if size > max_size { fail Error.too_large }
   body = connection.read_exact(size)
@@ -23,6 +41,10 @@ pub fn read(edit connection: listener.Connection, max_size: Size) -> List<u8> {
 }
 
 fn read_number(edit connection: listener.Connection) -> u32 {
+  claim if succeeds {
+    connection.consumed == old connection.consumed + big_endian_bytes(result, 4)
+  }
+
   connection.read_exact(4).be32(0) else panic("four bytes were read")
 }
 
