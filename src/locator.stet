@@ -1,7 +1,6 @@
 // Finds the missing refinements that are nearest to a point of interest, with a k-d tree. All
 // callers share the tree, so a collector can look somewhere else for each batch at no extra cost.
 import bitset { BitSet }
-import sorted
 import /share/mesh { Coordinate, Point }
 
 const leaf_size = 32
@@ -9,39 +8,116 @@ const leaf_size = 32
 // A refinement, and the point that it adds.
 pub data Site { patch: u32, point: Point }
 
-// The root is the last node.
-pub type Locator { sites: List<Site>, nodes: List<Node> }
+pub type Locator { pub readonly sites: List<Site>, nodes: List<Node> }
+  claim every at in 0..@nodes.size { is_sound_node(@sites, @nodes, at) }
+  // The root is the last node, and has every site.
+  claim @sites.is_empty()
+    or (@nodes.last() is some(root) and root.start == 0 and root.end == @sites.size)
 
-// The corners of a box that holds all of a node's sites.
-data Node { low: Point, high: Point, contents: Contents }
+// The sites from `start` up to `end`, and the corners of a box that holds them.
+data Node { start: Size, end: Size, low: Point, high: Point, halves: (Size, Size)? }
 
-type Contents = sites(start: Size, end: Size) | halves(Size, Size)
+spec fn is_sound_node(sites: [Site], nodes: [Node], at: Int) -> Bool {
+  require 0 <= at < nodes.size
 
-pub fn Locator.new(take sites: List<Site>) -> Locator {
-  var locator = Locator { sites, nodes: [] }
-  if not locator.sites.is_empty() { _ = locator.add_node(0, locator.sites.size) }
-  locator
+  node = nodes[at]
+  node.start < node.end <= sites.size
+    and (every index in node.start..node.end { is_in_box(sites[index].point, node.low, node.high) })
+    and if node.halves is some((left, right)) {
+      left < at
+        and right < at
+        and nodes[left].start == node.start
+        and nodes[left].end == nodes[right].start
+        and nodes[right].end == node.end
+    }
 }
 
-fn Locator.add_node(edit self, start: Size, end: Size) -> Size {
-  decreases end - start
+spec fn is_in_box(point: Point, low: Point, high: Point) -> Bool {
+  low.x <= point.x <= high.x and low.y <= point.y <= high.y and low.z <= point.z <= high.z
+}
 
-  var low = @sites[start].point, high = @sites[start].point
-  for Site { point, .. } in @sites[start..end] {
+pub fn Locator.new(take sites: List<Site>) -> Locator {
+  claim is_permutation(result.sites, old sites)
+
+  var nodes = List<Node>()
+  if not sites.is_empty() { _ = add_node(edit sites, edit nodes, 0, sites.size) }
+  Locator { sites, nodes }
+}
+
+// Adds the node for these sites after its descendants, and returns its position.
+fn add_node(edit sites: [Site], edit nodes: List<Node>, start: Size, end: Size) -> Size {
+  require start < end <= sites.size
+  decreases end - start
+  claim is_shuffled_within(old sites, sites, start, end)
+  claim (old nodes).is_prefix_of(nodes) and old nodes.size <= result and result == nodes.size - 1
+  claim nodes[result].start == start and nodes[result].end == end
+  claim every at in old nodes.size..nodes.size {
+    is_sound_node(sites, nodes, at) and start <= nodes[at].start and nodes[at].end <= end
+  }
+
+  (low, high) = box_around(sites[start..end])
+  var halves: (Size, Size)? = none
+  if end - start > leaf_size {
+    axis = longest_axis(low, high)
+    half = (end - start) / 2
+
+    // select_nth would do, but proofs don't know that it keeps every item.
+    sites[start..end].sort_by_int(site => axis.of(site.point))
+    prove is_permutation(sites[start..end], (old sites)[start..end])
+    prove is_shuffled_within(old sites, sites, start, end)
+    spec split = sites
+    left = add_node(edit sites, edit nodes, start, start + half)
+    proof shuffles_add_up(old sites, split, sites, start, end, start, start + half)
+    spec half_done = sites
+    right = add_node(edit sites, edit nodes, start + half, end)
+    proof shuffles_add_up(old sites, half_done, sites, start, end, start + half, end)
+    halves = (left, right)
+  }
+
+  prove every site in sites[start..end] { is_in_box(site.point, low, high) }
+  prove every at in old nodes.size..nodes.size { is_sound_node(sites, nodes, at) }
+  nodes.push(Node { start, end, low, high, halves })
+  nodes.size - 1
+}
+
+spec fn is_shuffled_within(was: [Site], now: [Site], start: Int, end: Int) -> Bool {
+  now.size == was.size
+    and 0 <= start <= end <= now.size
+    and now[..start] == was[..start]
+    and now[end..] == was[end..]
+    and is_permutation(now[start..end], was[start..end])
+}
+
+proof fn shuffles_add_up(
+  first: [Site],
+  second: [Site],
+  third: [Site],
+  start: Int,
+  end: Int,
+  from: Int,
+  to: Int,
+) {
+  require is_shuffled_within(first, second, start, end), is_shuffled_within(second, third, from, to)
+  require start <= from and to <= end
+  claim is_shuffled_within(first, third, start, end)
+
+  prove second[start..end] == second[start..from] + second[from..to] + second[to..end]
+  prove third[start..end] == second[start..from] + third[from..to] + second[to..end]
+}
+
+fn box_around(sites: [Site]) -> (Point, Point) {
+  require not sites.is_empty()
+  claim every site in sites { is_in_box(site.point, result.0, result.1) }
+
+  var low = sites[0].point, high = sites[0].point
+  for at, Site { point, .. } in sites {
+    invariant every site in sites[..at] { is_in_box(site.point, low, high) }
+
     low = Point { x: min(low.x, point.x), y: min(low.y, point.y), z: min(low.z, point.z) }
     high = Point { x: max(high.x, point.x), y: max(high.y, point.y), z: max(high.z, point.z) }
   }
 
-  var contents = Contents.sites(start, end)
-  if end - start > leaf_size {
-    axis = longest_axis(low, high)
-    half = (end - start) / 2
-    sorted.select_nth(edit @sites[start..end], half, (a, b) => axis.of(a.point) < axis.of(b.point))
-    contents = :halves(@add_node(start, start + half), @add_node(start + half, end))
-  }
-
-  @nodes.push(Node { low, high, contents })
-  @nodes.size - 1
+  (low, high)
 }
 
 type Axis = x | y | z
@@ -83,27 +159,25 @@ pub fn Locator.nearest_missing(
 }
 
 fn Locator.visit(self, node: Size, held: BitSet, edit finished: BitSet, edit search: Search) {
+  decreases node
+  claim terminates
+
   if finished.has(node) or search.is_too_far(@distance_to(node, search.focus)) { return }
-  match @nodes[node].contents {
-    :sites(start, end) => {
-      var is_finished = true
-      for site in @sites[start..end] {
-        if held.has(site.patch) { continue }
-        is_finished = false
-        search.offer(site)
-      }
-
-      if is_finished { finished.add(node) }
+  if @nodes[node].halves is some((left, right)) {
+    is_left_nearer = @distance_to(left, search.focus) <= @distance_to(right, search.focus)
+    (nearer, further) = if is_left_nearer { (left, right) } else { (right, left) }
+    @visit(nearer, held, edit finished, edit search)
+    @visit(further, held, edit finished, edit search)
+    if finished.has(left) and finished.has(right) { finished.add(node) }
+  } else {
+    var is_finished = true
+    for site in @sites[@nodes[node].start..@nodes[node].end] {
+      if held.has(site.patch) { continue }
+      is_finished = false
+      search.offer(site)
     }
-    :halves(left, right) => {
-      is_left_nearer = @distance_to(left, search.focus) <= @distance_to(right, search.focus)
-      for half in if is_left_nearer { [left, right] } else { [right, left] } {
-        // allow(may-not-terminate): each level of the tree has half as many sites
-        @visit(half, held, edit finished, edit search)
-      }
 
-      if finished.has(left) and finished.has(right) { finished.add(node) }
-    }
+    if is_finished { finished.add(node) }
   }
 }
 
