@@ -49,6 +49,10 @@ pub fn Mesh.digest(self) -> Digest {
 pub fn Point.to_vector(self) -> Vec3<F64> { vec3(F64(@x), F64(@y), F64(@z)) }
 
 pub fn Point.distance_squared(self, other: Point) -> Int {
+  claim result == square(@x - other.x) + square(@y - other.y) + square(@z - other.z)
+
   (x, y, z) = (Int(@x) - other.x, Int(@y) - other.y, Int(@z) - other.z)
   x * x + y * y + z * z
 }
+
+pub spec fn square(number: Int) -> Int { number * number }

@@ -15,6 +15,7 @@ pub type Download {
   finished: Finished = Finished(),
 }
   claim is_reachable(@exhibit.sculpture.patches, @held)
+  claim @exhibit.locator.may_skip(@finished, @held)
   claim @missing_count == count_missing(@held, @exhibit.sculpture.patches.size)
   claim @last_batch + @missing_count < @exhibit.sculpture.patches.size
 
@@ -78,7 +79,8 @@ pub fn Download.next_batch(edit self, focus: Point, limit: BatchLimit) -> List<u
   claim 1 <= result.size <= limit and @missing_count == old @missing_count - result.size
   claim @last_batch == old @last_batch + 1 and identical(@exhibit, old @exhibit)
 
-  wanted = @exhibit.locator.nearest_missing(focus, limit, @held, edit @finished)
+  nearest = @exhibit.locator.nearest_missing(focus, limit, @held, edit @finished)
+  wanted = nearest.map(rank => rank.1)
   batch = plan_batch(@exhibit.sculpture, edit @held, wanted, limit)
   if batch.is_empty() {
     panic("the locator finds a refinement whenever one is missing")

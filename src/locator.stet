@@ -134,75 +134,162 @@ fn longest_axis(low: Point, high: Point) -> Axis {
   Axis.all.max_by(axis => axis.of(high) - axis.of(low)) else panic("there are three axes")
 }
 
-// The nodes where searches have found nothing missing, which later ones skip. It's only right for
-// one locator, and for a set of held patches that never loses any.
+// The nodes where searches have found nothing missing, which later ones skip.
 pub type Finished { nodes: BitSet }
 
 pub fn Finished.new() -> Finished { Finished { nodes: BitSet.new() } }
 
-// Returns up to `count` refinements that aren't held, nearest first. A tie goes to the coarser one.
+// Every site of a finished node is held.
+pub spec fn Locator.may_skip(self, finished: Finished, held: BitSet) -> Bool {
+  every at, node in @nodes {
+    if finished.nodes.has(at) {
+      every index in node.start..node.end { held.has(@sites[index].patch) }
+    }
+  }
+}
+
+// The square of a site's distance, and its patch's number. The lowest rank comes first, so a tie
+// goes to the coarser refinement.
+pub type Rank = (Int, u32)
+
+pub fn rank_of(site: Site, focus: Point) -> Rank {
+  (focus.distance_squared(site.point), site.patch)
+}
+
+// Returns the ranks of up to `count` refinements that aren't held, nearest first.
 pub fn Locator.nearest_missing(
   self,
   focus: Point,
   count: Size,
   held: BitSet,
   edit finished: Finished,
-) -> List<u32> {
+) -> List<Rank> {
   require count > 0
+  proved require @may_skip(finished, held)
+  claim @may_skip(finished, held)
+  claim result.size <= count and result.is_sorted() and @are_missing(result, focus, held)
 
-  var search = Search { focus, count }
-  if not @nodes.is_empty() {
-    @visit(@nodes.size - 1, held, edit finished.nodes, edit search)
+  // One is only left out if there are `count` others that come before it.
+  claim every site in @sites {
+    held.has(site.patch) or is_covered(result, count, rank_of(site, focus))
   }
 
-  search.best.unordered().sorted().map(((_, patch)) => patch)
+  var search = Search { focus, count }
+  if not @nodes.is_empty() { @visit(@nodes.size - 1, held, edit finished, edit search) }
+
+  search.best.unordered().sorted()
 }
 
-fn Locator.visit(self, node: Size, held: BitSet, edit finished: BitSet, edit search: Search) {
+pub spec fn Locator.are_missing(self, ranks: [Rank], focus: Point, held: BitSet) -> Bool {
+  every rank in ranks {
+    not held.has(rank.1) and any site in @sites { rank == rank_of(site, focus) }
+  }
+}
+
+pub spec fn is_covered(best: [Rank], count: Int, rank: Rank) -> Bool {
+  best.has(rank) or (best.size == count and every other in best { other <= rank })
+}
+
+fn Locator.visit(self, node: Size, held: BitSet, edit finished: Finished, edit search: Search) {
+  require node < @nodes.size
+  proved require @may_skip(finished, held) and @are_missing(search.best.items(), search.focus, held)
   decreases node
   claim terminates
+  claim @may_skip(finished, held) and @are_missing(search.best.items(), search.focus, held)
+  claim search.keeps(old search)
+  claim every index in @nodes[node].start..@nodes[node].end {
+    held.has(@sites[index].patch) or search.covers(rank_of(@sites[index], search.focus))
+  }
 
-  if finished.has(node) or search.is_too_far(@distance_to(node, search.focus)) { return }
-  if @nodes[node].halves is some((left, right)) {
+  if finished.nodes.has(node) or search.is_too_far(@distance_to(node, search.focus)) { return }
+  Node { start, end, halves, .. } = @nodes[node]
+  if halves is some((left, right)) {
     is_left_nearer = @distance_to(left, search.focus) <= @distance_to(right, search.focus)
     (nearer, further) = if is_left_nearer { (left, right) } else { (right, left) }
+
+    // allow(deep-input): each level of the tree has half as many sites
     @visit(nearer, held, edit finished, edit search)
     @visit(further, held, edit finished, edit search)
-    if finished.has(left) and finished.has(right) { finished.add(node) }
+    if finished.nodes.has(left) and finished.nodes.has(right) { finished.nodes.add(node) }
   } else {
     var is_finished = true
-    for site in @sites[@nodes[node].start..@nodes[node].end] {
-      if held.has(site.patch) { continue }
+    for at in start..end {
+      invariant search.keeps(old search) and @are_missing(search.best.items(), search.focus, held)
+      invariant every index in start..at {
+        held.has(@sites[index].patch)
+          or (not is_finished and search.covers(rank_of(@sites[index], search.focus)))
+      }
+
+      if held.has(@sites[at].patch) { continue }
       is_finished = false
-      search.offer(site)
+      search.offer(rank_of(@sites[at], search.focus))
     }
 
-    if is_finished { finished.add(node) }
+    if is_finished { finished.nodes.add(node) }
   }
 }
 
 // Returns the square of the distance to the nearest part of a node's box.
 fn Locator.distance_to(self, node: Size, focus: Point) -> Int {
-  Node { low, high, .. } = @nodes[node]
-  focus.distance_squared(Point {
+  require node < @nodes.size
+  claim every index in @nodes[node].start..@nodes[node].end {
+    result <= rank_of(@sites[index], focus).0
+  }
+
+  Node { start, end, low, high, .. } = @nodes[node]
+  nearest = Point {
     x: focus.x.clamp(low.x, high.x),
     y: focus.y.clamp(low.y, high.y),
     z: focus.z.clamp(low.z, high.z),
-  })
+  }
+
+  prove every index in start..end {
+    focus.distance_squared(nearest) <= rank_of(@sites[index], focus).0
+  } by {
+    between_is_nearer(focus.x, nearest.x, @sites[index].point.x)
+    between_is_nearer(focus.y, nearest.y, @sites[index].point.y)
+    between_is_nearer(focus.z, nearest.z, @sites[index].point.z)
+  }
+
+  focus.distance_squared(nearest)
 }
 
-// `best` has the squared distances and numbers of the best sites so far, with the worst on top.
-type Search { focus: Point, count: Size, best: Heap<(Int, u32)> = Heap() }
+proof fn between_is_nearer(from: Int, between: Int, to: Int) {
+  require from <= between <= to or to <= between <= from
+  claim (from - between) * (from - between) <= (from - to) * (from - to)
+}
+
+// `best` has the ranks of the best sites so far, with the worst on top.
+type Search { focus: Point, count: Size, best: Heap<Rank> = Heap() }
+  claim @best.size <= @count and is_heap(@best.items(), is_worse)
+
+fn is_worse(a: Rank, b: Rank) -> Bool { a > b }
+
+spec fn Search.covers(self, rank: Rank) -> Bool { is_covered(@best.items(), @count, rank) }
+
+spec fn Search.keeps(self, was: Search) -> Bool {
+  @focus == was.focus and @count == was.count and every rank: Rank {
+    if was.covers(rank) { @covers(rank) }
+  }
+}
 
 fn Search.is_too_far(self, distance_squared: Int) -> Bool {
+  claim every rank: Rank {
+    if result and rank.0 >= distance_squared { @covers(rank) }
+  }
+
+  proof heap_root_is_minimum(@best.items(), is_worse)
   @best.size == @count and @best.peek() is some((worst, _)) and distance_squared > worst
 }
 
-fn Search.offer(edit self, site: Site) {
-  candidate = (@focus.distance_squared(site.point), site.patch)
+fn Search.offer(edit self, candidate: Rank) {
+  claim @keeps(old self) and @covers(candidate)
+  claim every rank in @best.items() { rank == candidate or (old @best).items().has(rank) }
+
+  proof heap_root_is_minimum(@best.items(), is_worse)
   if @best.size < @count {
-    @best.push(candidate, (a, b) => a > b)
+    @best.push(candidate, is_worse)
   } else if @best.peek() is some(worst) and candidate < worst {
-    @best.replace_first(candidate, (a, b) => a > b)
+    @best.replace_first(candidate, is_worse)
   }
 }

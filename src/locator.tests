@@ -30,7 +30,7 @@ test "each search of a download matches a plain sort" {
   loop {
     if rng.below(3) == 0 { focus = scattered(edit rng, spread) }
     count = 1 + rng.below(40)
-    found = locator.nearest_missing(focus, count, held, edit finished)
+    found = locator.nearest_missing(focus, count, held, edit finished).map(rank => rank.1)
     expect found == plain_nearest(sites, focus, count, held)
     if found.is_empty() { break }
 
@@ -46,5 +46,5 @@ test "the furthest possible point of interest doesn't overflow" {
   far = point(max_coordinate, max_coordinate, max_coordinate)
   locator = Locator([Site { patch: 1, point: point(-far.x, -far.y, -far.z) }])
   var finished = Finished()
-  expect locator.nearest_missing(far, 5, BitSet.new(), edit finished) == [1]
+  expect locator.nearest_missing(far, 5, BitSet.new(), edit finished) == [(3 * 10.pow(18), 1)]
 }
