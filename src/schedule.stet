@@ -19,6 +19,33 @@ pub spec fn has_gained(was: BitSet, batch: [u32], now: BitSet) -> Bool {
   }
 }
 
+// `number` is `goal` itself, or one that it needs, directly or through others.
+pub spec fn is_required_by(patches: [Patch], number: Int, goal: Int) -> Bool {
+  decreases max(goal - number, 0)
+
+  number == goal or any later, patch in patches {
+    number < later <= goal
+      and patch.needs.any(need => need == number)
+      and is_required_by(patches, later, goal)
+  }
+}
+
+// Once it has been sent `sent`, the caller has this patch.
+pub spec fn will_hold(held: BitSet, sent: [u32], number: u32) -> Bool {
+  held.has(number) or sent.has(number)
+}
+
+// Each patch is required by the first of `wanted` that the caller lacks at that point.
+pub spec fn follows_wishes(patches: [Patch], held: BitSet, wanted: [u32], batch: [u32]) -> Bool {
+  every at, number in batch {
+    any turn, goal in wanted {
+      is_required_by(patches, number, goal)
+        and not will_hold(held, batch[..at], goal)
+        and every earlier in wanted[..turn] { will_hold(held, batch[..at], earlier) }
+    }
+  }
+}
+
 pub spec fn count_missing(held: BitSet, end: Int) -> Int {
   claim 0 <= result <= max(end, 0)
   claim (result == 0) == every number in 0..end { held.has(number) }
@@ -47,6 +74,7 @@ pub fn plan_batch(
 ) -> List<u32> {
   claim is_in_order(sculpture.patches, old held, result)
   claim has_gained(old held, result, held)
+  claim follows_wishes(sculpture.patches, old held, wanted, result)
   claim count_missing(held, sculpture.patches.size)
     == count_missing(old held, sculpture.patches.size) - result.size
 
@@ -57,6 +85,7 @@ pub fn plan_batch(
   for at, goal in wanted {
     invariant is_in_order(sculpture.patches, old held, batch) and has_gained(old held, batch, held)
     invariant batch.size <= limit and every done in wanted[..at] { held.has(done) }
+    invariant follows_wishes(sculpture.patches, old held, wanted, batch)
 
     while not held.has(goal) {
       invariant is_in_order(sculpture.patches, old held, batch)
@@ -64,6 +93,7 @@ pub fn plan_batch(
       invariant count_missing(held, sculpture.patches.size)
         == count_missing(old held, sculpture.patches.size) - batch.size
       invariant batch.size <= limit and every done in wanted[..at] { held.has(done) }
+      invariant follows_wishes(sculpture.patches, old held, wanted, batch)
 
       if batch.size == limit { return batch }
       number = next_toward(sculpture, held, goal)
@@ -82,11 +112,13 @@ fn next_toward(sculpture: Sculpture, held: BitSet, goal: u32) -> u32 {
   require not held.has(goal)
   claim result < sculpture.patches.size and not held.has(result)
   claim every need in sculpture.patches[result].needs { held.has(need) }
+  claim is_required_by(sculpture.patches, result, goal)
   claim terminates
 
   var number = goal
   while sculpture.patches[number].needs.first_where(need => not held.has(need)) is some(need) {
     decreases number
+    invariant number <= goal and is_required_by(sculpture.patches, number, goal)
 
     number = need
   }
