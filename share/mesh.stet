@@ -34,6 +34,9 @@ pub type Digest = [u8; 32]
 // The SHA-256 of the points' coordinates and then the triangles' corners, each as four bytes with
 // the highest first.
 pub fn Mesh.digest(self) -> Digest {
+  claim never panics
+  claim terminates
+
   var hash = Sha256.new()
   for point in @points {
     for coordinate in [point.x, point.y, point.z] { hash.add(u32.wrap(coordinate).be_bytes()) }

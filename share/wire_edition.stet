@@ -3,11 +3,13 @@ part of wire
 
 pub spec fn edition_input(patches: [Patch]) -> List<u8> { patches.flat_map(patch_bytes) }
 
+// SHA-256 is only defined up to about this size.
+pub spec fn is_edition_of(edition: Digest, patches: [Patch]) -> Bool {
+  edition_input(patches).size >= 1 << 60 or edition == sha256.sha256_of(edition_input(patches))
+}
+
 pub fn edition_of(patches: [Patch]) -> Digest {
-  // SHA-256 is only defined up to about this size.
-  claim if edition_input(patches).size < 1 << 60 {
-    result == sha256.sha256_of(edition_input(patches))
-  }
+  claim is_edition_of(result, patches)
 
   var hash = Sha256.new(), bytes = List<u8>()
   for at, patch in patches {

@@ -4,8 +4,10 @@ import /share/mesh { Point }
 import /share/patch { Patch }
 import /share/wire { BatchLimit }
 import ./gallery { Exhibit }
-import ./locator { Finished }
-import ./schedule { count_missing, has_gained, is_in_order, plan_batch }
+import ./locator { Finished, Rank, is_covered, rank_of }
+import ./schedule {
+  count_missing, has_gained, is_in_order, plan_batch, follows_wishes, is_required_by, will_hold,
+}
 
 pub type Download {
   pub readonly exhibit: read Exhibit,
@@ -26,6 +28,36 @@ pub spec fn is_reachable(patches: [Patch], held: BitSet) -> Bool {
       0 <= number < patches.size and every need in patches[number].needs { held.has(need) }
     }
   }
+}
+
+// Each patch of the batch is the nearest refinement that the caller lacks at that point, or one
+// that this requires.
+pub spec fn is_nearest_first(patches: [Patch], held: BitSet, focus: Point, batch: [u32]) -> Bool {
+  every at, number in batch {
+    any goal: u32 {
+      is_nearest_missing(patches, held, batch[..at], focus, goal)
+        and is_required_by(patches, number, goal)
+    }
+  }
+}
+
+// Of two that are equally near, the coarser counts as nearer.
+pub spec fn is_nearest_missing(
+  patches: [Patch],
+  held: BitSet,
+  sent: [u32],
+  focus: Point,
+  goal: u32,
+) -> Bool {
+  goal < patches.size
+    and not will_hold(held, sent, goal)
+    and patches[goal].vertices is [nearest]
+    and every other in patches {
+      will_hold(held, sent, other.number) or every vertex in other.vertices {
+        (focus.distance_squared(nearest.point), goal)
+          <= (focus.distance_squared(vertex.point), other.number)
+      }
+    }
 }
 
 // The download of a caller who is being sent the rough shape.
@@ -75,18 +107,53 @@ pub fn Download.resume(exhibit: Exhibit, take held: BitSet, last_batch: u32) -> 
 pub fn Download.next_batch(edit self, focus: Point, limit: BatchLimit) -> List<u32> {
   require @missing_count > 0
   claim is_in_order(@exhibit.sculpture.patches, old @held, result)
+  claim is_nearest_first(@exhibit.sculpture.patches, old @held, focus, result)
   claim has_gained(old @held, result, @held)
   claim 1 <= result.size <= limit and @missing_count == old @missing_count - result.size
   claim @last_batch == old @last_batch + 1 and identical(@exhibit, old @exhibit)
+  claim never panics except ["deep recursion"]
+  claim terminates
 
   nearest = @exhibit.locator.nearest_missing(focus, limit, @held, edit @finished)
   wanted = nearest.map(rank => rank.1)
+
+  // Something is missing, so the locator has found something, and the batch can't be empty.
+  prove any site in @exhibit.locator.sites { not @held.has(site.patch) }
+  prove nearest.size > 0 and not @held.has(wanted[0])
+
   batch = plan_batch(@exhibit.sculpture, edit @held, wanted, limit)
-  if batch.is_empty() {
-    panic("the locator finds a refinement whenever one is missing")
-  }
+  proof nearest_wishes_come_first(@exhibit, old @held, focus, limit, nearest, wanted, batch)
+  prove batch.size > 0
 
   @missing_count -= batch.size
   @last_batch += 1
   batch
+}
+
+proof fn nearest_wishes_come_first(
+  exhibit: Exhibit,
+  held: BitSet,
+  focus: Point,
+  limit: Int,
+  nearest: [Rank],
+  wanted: [u32],
+  batch: [u32],
+) {
+  require held.has(0), nearest.is_sorted(), exhibit.locator.are_missing(nearest, focus, held)
+  require every site in exhibit.locator.sites {
+    held.has(site.patch) or is_covered(nearest, limit, rank_of(site, focus))
+  }
+
+  require wanted == nearest.map(rank => rank.1)
+  require follows_wishes(exhibit.sculpture.patches, held, wanted, batch)
+  claim is_nearest_first(exhibit.sculpture.patches, held, focus, batch)
+
+  prove every at in 0..batch.size {
+    every turn, goal in wanted {
+      if not will_hold(held, batch[..at], goal)
+          and (every earlier in wanted[..turn] { will_hold(held, batch[..at], earlier) }) {
+        is_nearest_missing(exhibit.sculpture.patches, held, batch[..at], focus, goal)
+      }
+    }
+  }
 }

@@ -1,6 +1,7 @@
 // The sculptures on show. They're made when the server starts, and never change.
 import cores
-import /share/wire { Summary, edition_of }
+import /share/patch { Patch }
+import /share/wire { Summary, edition_of, is_edition_of }
 import ./locator { Locator, Site }
 import ./sculpture { Sculpture }
 import ./simplify { simplify }
@@ -14,6 +15,21 @@ pub type Exhibit {
   pub readonly sculpture: Sculpture,
   pub readonly locator: Locator,
 }
+  // The summary describes this sculpture.
+  claim @summary.point_count == @sculpture.original.points.size
+  claim @summary.triangle_count == @sculpture.original.triangles.size
+  claim @summary.patch_count == @sculpture.patches.size
+  claim @summary.digest == @sculpture.original.digest()
+  claim is_edition_of(@summary.edition, @sculpture.patches)
+  // The locator has each refinement where its point is, and nothing else.
+  claim every number in 1..@sculpture.patches.size {
+    any site in @locator.sites { site.patch == number }
+  }
+  claim every site in @locator.sites {
+    1 <= site.patch < @sculpture.patches.size
+      and @sculpture.patches[site.patch].vertices is [vertex]
+      and vertex.point == site.point
+  }
 
 pub fn build(detail: Detail) -> List<Exhibit> {
   cores.map(Model.all, model => Exhibit(model, detail))
@@ -32,10 +48,10 @@ pub fn Exhibit.new(model: Model, detail: Detail) -> Exhibit {
   }
 
   sculpture = Sculpture.of(scan, patches) else panic("the patches don't rebuild the scan")
-  sites = sculpture.patches[1..].map(patch => Site {
-    patch: patch.number,
-    point: patch.vertices[0].point,
-  })
+  Exhibit { summary, sculpture, locator: Locator(sculpture.patches[1..].map(site_of)) }
+}
 
-  Exhibit { summary, sculpture, locator: Locator(sites) }
+fn site_of(refinement: Patch) -> Site {
+  [vertex] = refinement.vertices else panic("a refinement adds one point")
+  Site { patch: refinement.number, point: vertex.point }
 }
