@@ -5,8 +5,12 @@ pub spec fn has(bytes: [u8], number: Int) -> Bool {
   0 <= number < 8 * bytes.size and ((bytes[number / 8] >> (number % 8)) & 1) == 1
 }
 
+pub spec fn is_encoding_of(bytes: [u8], set: BitSet) -> Bool {
+  every number: Int { has(bytes, number) == set.has(number) }
+}
+
 pub fn encode(set: BitSet) -> List<u8> {
-  claim every number: Int { has(result, number) == set.has(number) }
+  claim is_encoding_of(result, set)
 
   var bytes = List<u8>()
   words = set.key()
@@ -29,7 +33,7 @@ pub fn encode(set: BitSet) -> List<u8> {
 }
 
 pub fn decode(bytes: [u8]) -> BitSet {
-  claim every number: Int { result.has(number) == has(bytes, number) }
+  claim is_encoding_of(bytes, result)
 
   var words = List.filled(bytes.size.ceil_div(8), u64(0))
   for at, byte in bytes { words[at / 8] |= u64(byte) << (at % 8 * 8) }

@@ -1,12 +1,11 @@
 // The proof that the server's batches rebuild the original. It connects the server's own Download
 // to a collector's own Replica, with no network between them. Only tests run it.
-import bitset { BitSet }
 import /share/mesh { Point }
 import /share/replica { Rejection, Replica, is_copy_of }
 import /share/wire { BatchLimit, Refusal }
 import ./download { Download }
 import ./gallery { Exhibit }
-import ./schedule { count_missing, has_gained, is_in_order }
+import ./schedule { fewer_are_missing, has_gained, is_in_order }
 import ./sculpture { Sculpture }
 
 // A collector asks for a batch. If `broken_after` is set, it takes at most that many of the batch's
@@ -104,14 +103,4 @@ fn receive_patch(edit replica: Replica, sculpture: Sculpture, number: u32) fails
   }
 
   replica.apply(sculpture.patches[number])
-}
-
-proof fn fewer_are_missing(was: BitSet, now: BitSet, end: Int) {
-  require every number: Int {
-    if was.has(number) { now.has(number) }
-  }
-
-  claim count_missing(now, end) <= count_missing(was, end)
-
-  if end > 0 { fewer_are_missing(was, now, end - 1) }
 }

@@ -65,6 +65,16 @@ proof fn count_after_adding(was: BitSet, added: Int, now: BitSet, end: Int) {
   if end > 0 { count_after_adding(was, added, now, end - 1) }
 }
 
+pub proof fn fewer_are_missing(was: BitSet, now: BitSet, end: Int) {
+  require every number: Int {
+    if was.has(number) { now.has(number) }
+  }
+
+  claim count_missing(now, end) <= count_missing(was, end)
+
+  if end > 0 { fewer_are_missing(was, now, end - 1) }
+}
+
 // Returns up to `limit` patches that work toward each of `wanted` in turn, and adds them to `held`.
 pub fn plan_batch(
   sculpture: Sculpture,

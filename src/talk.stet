@@ -2,12 +2,10 @@
 import net
 import tasks
 import server/listener
-import /share/bitmap
 import /share/frame
-import /share/mesh { Point }
-import /share/wire { Batch, BatchLimit, Bookmark, Refusal, Reply, Request, max_batch_size }
-import ./download { Download }
+import /share/wire { Refusal, Reply, Request, max_batch_size }
 import ./gallery { Exhibit }
+import ./session { Session }
 
 // The largest model has 2,000,000 patches, so its bookmark takes about 250,000 bytes.
 const max_request_size = 256 << 10
@@ -32,55 +30,13 @@ pub fn handle_connection(edit connection: listener.Connection, exhibits: [Exhibi
 }
 
 fn answer_requests(edit connection: listener.Connection, exhibits: [Exhibit]) {
-  var current: Download? = none
+  var session = Session(exhibits)
   loop {
     connection.mark_idle()  // A shutdown doesn't wait for a connection that is between requests.
-    reply: Reply = match read_request(edit connection) {
-      :list => :catalog(exhibits.map(exhibit => exhibit.summary))
-      :open(name) => {
-        exhibit = find_exhibit(exhibits, name)
-        current = Download.start(exhibit)
-        :rough(exhibit.summary, exhibit.sculpture.patches[0])
-      }
-      :resume(bookmark) => {
-        download = resume(find_exhibit(exhibits, bookmark.name), bookmark)
-        missing_count = u32(download.missing_count)
-        current = download
-        :resumed(missing_count)
-      }
-      :next(focus, limit) => {
-        edit download = current else fail Refusal.nothing_open
-        connection.reserve_memory(limit * memory_per_refinement)
-        next_reply(edit download, focus, limit)
-      }
-    }
-
-    connection.send(framed(reply))
+    request = read_request(edit connection)
+    if request is :next(_, limit) { connection.reserve_memory(limit * memory_per_refinement) }
+    connection.send(framed(session.answer(request)))
   }
-}
-
-fn resume(exhibit: Exhibit, bookmark: Bookmark) -> Download {
-  from exhibit
-
-  if bookmark.edition != exhibit.summary.edition { fail Refusal.other_edition }
-  Download.resume(exhibit, bitmap.decode(bookmark.held), bookmark.last_batch)
-    else fail Refusal.bad_bookmark
-}
-
-fn next_reply(edit download: Download, focus: Point, limit: BatchLimit) -> Reply {
-  if download.missing_count == 0 { return :complete }
-  numbers = download.next_batch(focus, limit)
-  :batch(Batch {
-    number: download.last_batch,
-    missing_count: u32(download.missing_count),
-    patches: numbers.map(number => download.exhibit.sculpture.patches[number]),
-  })
-}
-
-fn find_exhibit(exhibits: [Exhibit], name: Str) -> read Exhibit {
-  from exhibits
-
-  exhibits.first_where(exhibit => exhibit.summary.name == name) else fail Refusal.unknown_model
 }
 
 fn read_request(edit connection: listener.Connection) -> Request {

@@ -1,0 +1,165 @@
+// Answers one connection's requests, with no network in sight.
+import bitset { BitSet }
+import /share/bitmap
+import /share/mesh { Point }
+import /share/wire { Batch, BatchLimit, Bookmark, Refusal, Reply, Request }
+import ./download { Download, is_nearest_first, is_reachable }
+import ./gallery { Exhibit }
+import ./schedule { count_missing, fewer_are_missing, has_gained, is_in_order }
+
+pub type Session { pub readonly exhibits: [Exhibit], pub readonly download: Download? }
+
+pub fn Session.new(exhibits: [Exhibit]) -> Session { Session { exhibits, download: none } }
+
+pub fn Session.answer(edit self, request: Request) -> Reply fails Refusal {
+  claim identical(@exhibits, old @exhibits)
+  claim if request is :list {
+    succeeds
+      and identical(self, old self)
+      and result == :catalog(@exhibits.map(exhibit => exhibit.summary))
+  }
+
+  claim if request is :open(name) {
+    if named(@exhibits, name) is some(exhibit) {
+      succeeds
+        and result == :rough(exhibit.summary, exhibit.sculpture.patches[0])
+        and @download is some(started)
+        and is_new(started, exhibit)
+    } else {
+      fails :unknown_model
+    }
+  }
+
+  claim if request is :resume(bookmark) {
+    if named(@exhibits, bookmark.name) is some(exhibit) {
+      succeeds == is_resumable(bookmark, exhibit)
+        and if succeeds {
+          @download is some(resumed)
+            and is_resumed(resumed, exhibit, bookmark)
+            and result is :resumed(missing_count)
+            and missing_count == resumed.missing_count
+        }
+    } else {
+      fails :unknown_model
+    }
+  }
+
+  claim if request is :next(focus, limit) {
+    if old @download is some(was) {
+      succeeds and @download is some(now) and is_next_reply(result, was, now, focus, limit)
+    } else {
+      fails :nothing_open
+    }
+  }
+
+  match request {
+    :list => :catalog(@exhibits.map(exhibit => exhibit.summary))
+    :open(name) => {
+      exhibit = find_exhibit(@exhibits, name)
+      @download = Download.start(exhibit)
+      :rough(exhibit.summary, exhibit.sculpture.patches[0])
+    }
+    :resume(bookmark) => {
+      download = resume(find_exhibit(@exhibits, bookmark.name), bookmark)
+      missing_count = u32(download.missing_count)
+      @download = download
+      :resumed(missing_count)
+    }
+    :next(focus, limit) => {
+      edit download = @download else fail Refusal.nothing_open
+      next_reply(edit download, focus, limit)
+    }
+  }
+}
+
+pub spec fn named(exhibits: [Exhibit], name: Str) -> Exhibit? {
+  exhibits.first_where(exhibit => exhibit.summary.name == name)
+}
+
+fn find_exhibit(exhibits: [Exhibit], name: Str) -> read Exhibit {
+  from exhibits
+
+  exhibits.first_where(exhibit => exhibit.summary.name == name) else fail Refusal.unknown_model
+}
+
+pub spec fn is_new(download: Download, exhibit: Exhibit) -> Bool {
+  identical(download.exhibit, exhibit)
+    and download.last_batch == 0
+    and every number: Int { download.held.has(number) == (number == 0) }
+}
+
+// The bookmark is for this edition, and some download could have left it.
+pub spec fn is_resumable(bookmark: Bookmark, exhibit: Exhibit) -> Bool {
+  patches = exhibit.sculpture.patches
+  bookmark.edition == exhibit.summary.edition and any held: BitSet {
+    bitmap.is_encoding_of(bookmark.held, held)
+      and is_reachable(patches, held)
+      and bookmark.last_batch + count_missing(held, patches.size) < patches.size
+  }
+}
+
+pub spec fn is_resumed(download: Download, exhibit: Exhibit, bookmark: Bookmark) -> Bool {
+  identical(download.exhibit, exhibit)
+    and download.last_batch == bookmark.last_batch
+    and bitmap.is_encoding_of(bookmark.held, download.held)
+}
+
+fn resume(exhibit: Exhibit, bookmark: Bookmark) -> Download {
+  from exhibit
+  claim if bookmark.edition != exhibit.summary.edition { fails :other_edition }
+  claim succeeds == is_resumable(bookmark, exhibit)
+  claim if succeeds { is_resumed(result, exhibit, bookmark) }
+
+  if bookmark.edition != exhibit.summary.edition { fail Refusal.other_edition }
+  held = bitmap.decode(bookmark.held)
+  prove every same: BitSet {
+    if bitmap.is_encoding_of(bookmark.held, same) {
+      count_missing(same, exhibit.sculpture.patches.size)
+        == count_missing(held, exhibit.sculpture.patches.size)
+    }
+  } by {
+    fewer_are_missing(same, held, exhibit.sculpture.patches.size)
+    fewer_are_missing(held, same, exhibit.sculpture.patches.size)
+  }
+
+  Download.resume(exhibit, held, bookmark.last_batch) else fail Refusal.bad_bookmark
+}
+
+pub spec fn numbers_in(batch: Batch) -> List<u32> { batch.patches.map(patch => patch.number) }
+
+// The reply says that nothing is missing only if that's so. Otherwise it's the next batch, which
+// has the model's own patches, in order and nearest first.
+pub spec fn is_next_reply(
+  reply: Reply,
+  was: Download,
+  now: Download,
+  focus: Point,
+  limit: Int,
+) -> Bool {
+  if was.missing_count == 0 { return reply is :complete and identical(now, was) }
+  :batch(batch) = reply else return false
+  patches = was.exhibit.sculpture.patches
+  identical(now.exhibit, was.exhibit)
+    and batch.number == now.last_batch == was.last_batch + 1
+    and batch.missing_count == now.missing_count == was.missing_count - batch.patches.size
+    and 1 <= batch.patches.size <= limit
+    and (every patch in batch.patches { patches.get(patch.number) == patch })
+    and is_in_order(patches, was.held, numbers_in(batch))
+    and is_nearest_first(patches, was.held, focus, numbers_in(batch))
+    and has_gained(was.held, numbers_in(batch), now.held)
+}
+
+fn next_reply(edit download: Download, focus: Point, limit: BatchLimit) -> Reply {
+  claim is_next_reply(result, old download, download, focus, limit)
+
+  if download.missing_count == 0 { return :complete }
+  numbers = download.next_batch(focus, limit)
+  batch = Batch {
+    number: download.last_batch,
+    missing_count: u32(download.missing_count),
+    patches: numbers.map(number => download.exhibit.sculpture.patches[number]),
+  }
+
+  prove numbers_in(batch) == numbers
+  :batch(batch)
+}
