@@ -3,7 +3,7 @@ import net
 import tasks
 import server/listener
 import /share/frame
-import /share/wire { Refusal, Reply, Request, max_batch_size }
+import /share/wire { Refusal, Reply, Request, max_batch_size, reply_bytes, request_bytes }
 import ./gallery { Exhibit }
 import ./session { Session }
 
@@ -25,21 +25,37 @@ pub const options: listener.Options = listener.Options {
 
 pub fn handle_connection(edit connection: listener.Connection, exhibits: [Exhibit]) {
   answer_requests(edit connection, exhibits) catch Refusal(refusal) {
-    connection.send(framed(:refused(refusal)))
+    send_reply(edit connection, :refused(refusal))
   }
 }
 
 fn answer_requests(edit connection: listener.Connection, exhibits: [Exhibit]) {
+  // Each request that's read gets the session's answer, once, and nothing else is sent.
+  claim before Session.answer(_, request) { last read_request returned read and read == request }
+  claim before send_reply(_, reply) { last Session.answer returned answer and answer == reply }
+  claim before read_request(_) { send_reply.calls.size == read_request.calls.size }
+  claim before Session.answer(_, _) { send_reply.calls.size == Session.answer.calls.size }
+  claim never uses listener.Connection.send except [send_reply]
+
   var session = Session(exhibits)
   loop {
     connection.mark_idle()  // A shutdown doesn't wait for a connection that is between requests.
     request = read_request(edit connection)
     if request is :next(_, limit) { connection.reserve_memory(limit * memory_per_refinement) }
-    connection.send(framed(session.answer(request)))
+    send_reply(edit connection, session.answer(request))
   }
 }
 
 fn read_request(edit connection: listener.Connection) -> Request {
+  // If a request's frame came next, that's the request that it returns.
+  claim every request: Request {
+    if succeeds
+        and connection.consumed
+          == old connection.consumed + frame.frame_bytes(request_bytes(request)) {
+      result == request
+    }
+  }
+
   body = frame.read(edit connection, max_request_size) catch frame.Error(e) {
     match e {
       :too_large => fail Refusal.bad_request
@@ -48,6 +64,13 @@ fn read_request(edit connection: listener.Connection) -> Request {
   }
 
   Request.decode(body) catch _ { fail Refusal.bad_request }
+}
+
+fn send_reply(edit connection: listener.Connection, reply: Reply) {
+  claim before listener.Connection.send(_, bytes) { bytes == frame.frame_bytes(reply_bytes(reply)) }
+  claim listener.Connection.send.calls.size == 1
+
+  connection.send(framed(reply))
 }
 
 fn framed(reply: Reply) -> List<u8> { frame.wrap(reply.encode()) }
