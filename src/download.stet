@@ -1,13 +1,12 @@
 // One caller's progress through one sculpture.
 import bitset { BitSet }
+import /share/held { count_missing, has_gained, is_in_order }
 import /share/mesh { Point }
 import /share/patch { Patch }
 import /share/wire { BatchLimit }
 import ./gallery { Exhibit }
 import ./locator { Finished, Rank, is_covered, rank_of }
-import ./schedule {
-  count_missing, has_gained, is_in_order, plan_batch, follows_wishes, is_required_by, will_hold,
-}
+import ./schedule { follows_wishes, is_required_by, plan_batch, will_hold }
 
 pub type Download {
   pub readonly exhibit: read Exhibit,

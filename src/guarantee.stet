@@ -1,12 +1,12 @@
 // The proof that the server's batches rebuild the original. It connects the server's own Download
 // to a collector's own Replica, with no network between them. Only tests run it.
+import /share/held { fewer_are_missing, has_gained, is_in_order }
 import /share/mesh { Point }
 import /share/replica { Rejection, Replica, is_copy_of }
 import /share/wire { BatchLimit, Refusal }
 import ./download { Download }
 import ./gallery { Exhibit }
-import ./schedule { fewer_are_missing, has_gained, is_in_order }
-import ./sculpture { Sculpture }
+import ./sculpture { Sculpture, is_part_of }
 
 // A collector asks for a batch. If `broken_after` is set, it takes at most that many of the batch's
 // patches, and then resumes on a new connection.
@@ -52,30 +52,6 @@ pub fn collect(exhibit: Exhibit, views: [View]) -> (Replica, Size) {
 }
 
 pub spec fn whole_count(views: [View]) -> Int { views.count(view => view.broken_after is none) }
-
-// The replica has the points of the patches that it holds, and all that those need. Each of its
-// triangles is either as it was in the scan, or is still to be set by a patch that it lacks.
-spec fn is_part_of(replica: Replica, sculpture: Sculpture) -> Bool {
-  patches = sculpture.patches
-  original = sculpture.original
-  replica.patch_count == patches.size
-    and replica.points.size == original.points.size
-    and replica.triangles.size == original.triangles.size
-    and (every number: Int {
-      if replica.held.has(number) { 0 <= number < patches.size }
-    })
-    and (every number, patch in patches {
-      if replica.held.has(number) {
-        (every need in patch.needs { replica.held.has(need) }) and every vertex in patch.vertices {
-          vertex.id < replica.points.size and replica.points[vertex.id] == vertex.point
-        }
-      }
-    })
-    and (every id, corners in original.triangles {
-      replica.triangles[id] == corners
-        or any number, patch in patches { not replica.held.has(number) and patch.sets_triangle(id) }
-    })
-}
 
 fn receive_batch(edit replica: Replica, sculpture: Sculpture, batch: [u32]) fails Rejection {
   proved require is_part_of(replica, sculpture)

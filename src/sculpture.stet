@@ -3,6 +3,7 @@
 import bitset { BitSet }
 import /share/mesh { Mesh, Triangle }
 import /share/patch { Face, Patch }
+import /share/replica { Replica }
 
 pub type Sculpture { pub readonly original: Mesh, pub readonly patches: List<Patch> }
   claim @patches.size > 0
@@ -25,6 +26,30 @@ pub spec fn is_replaced(patches: [Patch], number: Int, triangle: Int) -> Bool {
   any later in patches {
     later.sets_triangle(triangle) and any need in later.needs { need == number }
   }
+}
+
+// The replica has the points of the patches that it holds, and all that those need. Each of its
+// triangles is either as it was in the scan, or is still to be set by a patch that it lacks.
+pub spec fn is_part_of(replica: Replica, sculpture: Sculpture) -> Bool {
+  patches = sculpture.patches
+  original = sculpture.original
+  replica.patch_count == patches.size
+    and replica.points.size == original.points.size
+    and replica.triangles.size == original.triangles.size
+    and (every number: Int {
+      if replica.held.has(number) { 0 <= number < patches.size }
+    })
+    and (every number, patch in patches {
+      if replica.held.has(number) {
+        (every need in patch.needs { replica.held.has(need) }) and every vertex in patch.vertices {
+          vertex.id < replica.points.size and replica.points[vertex.id] == vertex.point
+        }
+      }
+    })
+    and (every id, corners in original.triangles {
+      replica.triangles[id] == corners
+        or any number, patch in patches { not replica.held.has(number) and patch.sets_triangle(id) }
+    })
 }
 
 pub fn Sculpture.of(take original: Mesh, take patches: List<Patch>) -> Sculpture? {

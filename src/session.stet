@@ -1,11 +1,11 @@
 // Answers one connection's requests, with no network in sight.
 import bitset { BitSet }
 import /share/bitmap
+import /share/held { count_missing, fewer_are_missing, has_gained, is_in_order }
 import /share/mesh { Point }
 import /share/wire { Batch, BatchLimit, Bookmark, Refusal, Reply, Request }
 import ./download { Download, is_nearest_first, is_reachable }
 import ./gallery { Exhibit }
-import ./schedule { count_missing, fewer_are_missing, has_gained, is_in_order }
 
 pub type Session { pub readonly exhibits: [Exhibit], pub readonly download: Download? }
 
