@@ -45,6 +45,8 @@ pub data Batch {
   patches: List<Patch>,
 }
 
+pub spec fn numbers_in(batch: Batch) -> List<u32> { batch.patches.map(patch => patch.number) }
+
 // All that the server needs to carry on with a download, since it keeps nothing about old ones.
 pub data Bookmark {
   name: Text,

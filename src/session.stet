@@ -3,7 +3,7 @@ import bitset { BitSet }
 import /share/bitmap
 import /share/held { count_missing, fewer_are_missing, has_gained, is_in_order }
 import /share/mesh { Point }
-import /share/wire { Batch, BatchLimit, Bookmark, Refusal, Reply, Request }
+import /share/wire { Batch, BatchLimit, Bookmark, Refusal, Reply, Request, numbers_in }
 import ./download { Download, is_nearest_first, is_reachable }
 import ./gallery { Exhibit }
 
@@ -124,8 +124,6 @@ fn resume(exhibit: Exhibit, bookmark: Bookmark) -> Download {
 
   Download.resume(exhibit, held, bookmark.last_batch) else fail Refusal.bad_bookmark
 }
-
-pub spec fn numbers_in(batch: Batch) -> List<u32> { batch.patches.map(patch => patch.number) }
 
 // The reply says that nothing is missing only if that's so. Otherwise it's the next batch, which
 // has the model's own patches, in order and nearest first.

@@ -4,11 +4,10 @@ import error
 import net
 import settings { Peer }
 import server/listener { Connection }
-import /share/bitmap
 import /share/frame
 import /share/mesh { Mesh, Point }
-import /share/replica { Replica }
-import /share/wire { Batch, BatchLimit, Bookmark, Reply, Request, Summary }
+import /share/wire { BatchLimit, Reply, Request, Summary }
+import ./progress { Progress, unexpected_reply }
 
 const max_reply_size = 4 << 20
 
@@ -21,8 +20,6 @@ type Broken { cause: LogLine }
 Broken is Shown {
   fn text(self) -> LogLine { @cause }
 }
-
-type Progress { summary: Summary, replica: Replica, last_batch: u32 = 0, missing_count: Int }
 
 pub fn list(server: Peer) -> List<Summary> {
   socket = connect(server)
@@ -72,40 +69,7 @@ fn download_on_one_connection(server: Peer, order: Order, edit saved: Progress?)
 
 fn open(edit connection: Connection, name: Str) -> Progress {
   :rough(summary, patch) = ask(edit connection, :open(name)) else fail unexpected_reply()
-  if summary.name != name or patch.number != 0 { fail unexpected_reply() }
-  var replica = Replica(summary.patch_count, summary.point_count, summary.triangle_count)
-  replica.apply(patch) catch e { fail error.other("the rough shape was rejected: {e}") }
-  Progress { summary, replica, missing_count: Int(summary.patch_count) - 1 }
-}
-
-fn Progress.add(edit self, batch: Batch) {
-  is_next = batch.number == @last_batch + 1
-    and not batch.patches.is_empty()
-    and batch.missing_count == @missing_count - batch.patches.size
-  if not is_next { fail unexpected_reply() }
-
-  for patch in batch.patches {
-    @replica.apply(patch) catch e {
-      fail error.other("refinement {patch.number} was rejected: {e}")
-    }
-  }
-
-  @last_batch = batch.number
-  @missing_count = batch.missing_count
-}
-
-fn Progress.bookmark(self) -> Bookmark {
-  held = bitmap.encode(@replica.held)
-  Bookmark { name: @summary.name, edition: @summary.edition, last_batch: @last_batch, held }
-}
-
-fn Progress.checked_mesh(self) -> Mesh {
-  mesh = @replica.to_mesh()
-  if @missing_count == 0 and mesh.digest() != @summary.digest {
-    fail error.other("the finished model doesn't match its digest")
-  }
-
-  mesh
+  Progress.open(name, summary, patch)
 }
 
 fn connect(server: Peer) -> net.Conn {
@@ -131,8 +95,4 @@ fn ask(edit connection: Connection, request: Request) -> Reply {
     }
     reply => reply
   }
-}
-
-fn unexpected_reply() -> error.Error {
-  error.other("the server's reply doesn't follow the protocol")
 }
