@@ -5,9 +5,10 @@ import net
 import settings { Peer }
 import server/listener { Connection }
 import /share/frame
-import /share/mesh { Mesh, Point }
-import /share/wire { BatchLimit, Reply, Request, Summary }
-import ./progress { Progress, unexpected_reply }
+import /share/mesh { Mesh, Point, has_sound_triangles }
+import /share/wire { BatchLimit, Reply, Request, Summary, request_bytes }
+import /src/sculpture { Sculpture, is_part_of }
+import ./progress { Progress, is_about, is_bookmark_of, unexpected_reply }
 
 const max_reply_size = 4 << 20
 
@@ -30,8 +31,28 @@ pub fn list(server: Peer) -> List<Summary> {
 
 // Resumes whenever the connection breaks, until eight tries in a row have brought nothing.
 pub fn download(server: Peer, order: Order) -> Mesh {
+  // Whatever the server sends, each triangle refers to three distinct points.
+  claim if succeeds { has_sound_triangles(result) }
+
+  // A download that a batch was rejected from is never used.
+  claim if succeeds { Progress.add never failed }
+
+  // If all the detail that came was one sculpture's, a whole download is that sculpture's original.
+  claim every sculpture: Sculpture {
+    if succeeds and order.batch_count is none and has_only_heard_of(sculpture) {
+      result == sculpture.original
+    }
+  }
+
   var progress: Progress? = none, retries = Backoff.new(8, 250ms, 10s)
   loop {
+    invariant Progress.add never failed
+    invariant every sculpture: Sculpture {
+      if has_only_heard_of(sculpture) and progress is some(so_far) {
+        is_part_of(so_far.replica, sculpture)
+      }
+    }
+
     batch_before = progress?.last_batch
     return download_on_one_connection(server, order, edit progress) catch Broken(broken) {
       // A try that brought some detail isn't one of the eight.
@@ -47,7 +68,38 @@ pub fn download(server: Peer, order: Order) -> Mesh {
   }
 }
 
+// Each rough shape and batch that has come so far was this sculpture's.
+spec fn has_only_heard_of(sculpture: Sculpture) -> Bool {
+  every ask(_, _) returned reply { is_about(reply, sculpture) }
+}
+
 fn download_on_one_connection(server: Peer, order: Order, edit saved: Progress?) -> Mesh {
+  // Once it has some detail, it never starts again. It resumes from exactly what it holds.
+  claim before ask(_, request) {
+    match request {
+      :open(name) => old saved is none and name == order.name
+      :resume(bookmark) => old saved is some(earlier) and is_bookmark_of(bookmark, earlier)
+      :next(focus, limit) => focus == order.focus and limit == order.limit
+      :list => false
+    }
+  }
+
+  claim if old saved is some(earlier) {
+    saved is some(later)
+      and later.summary == earlier.summary
+      and later.replica.held.has_all(earlier.replica.held)
+  }
+
+  claim if succeeds { has_sound_triangles(result) }
+  claim if succeeds or fails Broken { Progress.add never failed }
+  claim every sculpture: Sculpture {
+    if has_only_heard_of(sculpture)
+        and (if old saved is some(earlier) { is_part_of(earlier.replica, sculpture) }) {
+      (if saved is some(later) { is_part_of(later.replica, sculpture) })
+        and if succeeds and order.batch_count is none { result == sculpture.original }
+    }
+  }
+
   socket = connect(server)
   var connection = listener.wrap_outgoing(socket.id(), 30s)
   if saved is some(earlier) {
@@ -59,6 +111,18 @@ fn download_on_one_connection(server: Peer, order: Order, edit saved: Progress?)
 
   edit progress = saved else panic("the model is open")
   while progress.missing_count > 0 and order.batch_count != Size(progress.last_batch) {
+    invariant Progress.add never failed
+    invariant if old saved is some(earlier) {
+      progress.summary == earlier.summary and progress.replica.held.has_all(earlier.replica.held)
+    }
+
+    invariant every sculpture: Sculpture {
+      if has_only_heard_of(sculpture)
+          and (if old saved is some(earlier) { is_part_of(earlier.replica, sculpture) }) {
+        is_part_of(progress.replica, sculpture)
+      }
+    }
+
     :batch(batch) =
       ask(edit connection, :next(order.focus, order.limit)) else fail unexpected_reply()
     progress.add(batch)
@@ -77,6 +141,14 @@ fn connect(server: Peer) -> net.Conn {
 }
 
 fn ask(edit connection: Connection, request: Request) -> Reply {
+  claim before Connection.send(_, bytes) { bytes == frame.frame_bytes(request_bytes(request)) }
+
+  // A reply is only used if it came in a whole frame with the right CRC, and it's read as it was
+  // sent.
+  claim if succeeds {
+    any frame.read(_, _) returned body { Reply.decode(body) == result }
+  }
+
   body = {
     connection.send(frame.wrap(request.encode()))
     frame.read(edit connection, max_reply_size)

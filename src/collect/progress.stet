@@ -5,7 +5,7 @@ import /share/held { count_after_adding, count_missing, has_gained, is_in_order 
 import /share/mesh { Mesh, has_sound_triangles }
 import /share/patch { Patch }
 import /share/replica { Replica, is_copy_of }
-import /share/wire { Batch, Bookmark, Summary, numbers_in }
+import /share/wire { Batch, Bookmark, Reply, Summary, numbers_in }
 import /src/sculpture { Sculpture, is_part_of }
 
 pub type Progress {
@@ -28,6 +28,15 @@ pub spec fn is_start_of(summary: Summary, rough: Patch, sculpture: Sculpture) ->
 
 pub spec fn is_from(patch: Patch, sculpture: Sculpture) -> Bool {
   sculpture.patches.get(patch.number) == patch
+}
+
+// Any detail that the reply has is this sculpture's.
+pub spec fn is_about(reply: Reply, sculpture: Sculpture) -> Bool {
+  match reply {
+    :rough(summary, rough) => is_start_of(summary, rough, sculpture)
+    :batch(batch) => batch.patches.all(patch => is_from(patch, sculpture))
+    :catalog(_) | :complete | :resumed(_) | :refused(_) => true
+  }
 }
 
 // Starts with the reply to a request that opened the model with this name.
