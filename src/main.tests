@@ -341,3 +341,26 @@ test "a full server says that it's busy, and the collector gets its turn later" 
     },
   )
 }
+
+test "an unfinished model is written just as a viewer would hold it" with scenarios {
+  with_server_and_collector(() => {
+    var replica = open("ann", :head).1
+    for _ in 0..2 { _ = refine("ann", edit replica, nose, 10) }
+    expect collect("--model head --look 0,-50000,400000 --batches 2 --batch-size 10").stdout
+      == obj_of(replica.to_mesh())
+  })
+}
+
+// An unfinished model has no digest to check, so only the edition keeps the two models apart.
+test "the collector writes nothing if the model changes during an unfinished download"
+    with scenarios {
+  with_server_and_collector(() => {
+    arguments = "--server server:8090 --model head --batch-size 1 --batches 150"
+    download = host("desk").start_command(arguments, program: "collect")
+    wait(20ms)
+    kill()
+    start(["--listen", "0.0.0.0:8090", "--triangles", "1200"])
+    expect download.wait_for_exit(10m) == 1 and download.stdout() == ""
+    expect download.stderr().contains("the server said other_edition")
+  })
+}
