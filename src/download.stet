@@ -3,9 +3,9 @@ import bitset { BitSet }
 import /share/held { count_missing, has_gained, is_in_order }
 import /share/mesh { Point }
 import /share/patch { Patch }
-import /share/wire { BatchLimit }
+import /share/wire { BatchLimit, max_batch_size }
 import ./gallery { Exhibit }
-import ./locator { Finished, Rank, is_covered, rank_of }
+import ./locator { Finished, Rank, rank_of }
 import ./schedule { follows_wishes, is_required_by, plan_batch, will_hold }
 
 pub type Download {
@@ -138,11 +138,8 @@ proof fn nearest_wishes_come_first(
   wanted: [u32],
   batch: [u32],
 ) {
-  require held.has(0), nearest.is_sorted(), exhibit.locator.are_missing(nearest, focus, held)
-  require every site in exhibit.locator.sites {
-    held.has(site.patch) or is_covered(nearest, limit, rank_of(site, focus))
-  }
-
+  require nearest.size <= max_batch_size
+  require held.has(0), exhibit.locator.has_found(nearest, focus, limit, held)
   require wanted == nearest.map(rank => rank.1)
   require follows_wishes(exhibit.sculpture.patches, held, wanted, batch)
   claim is_nearest_first(exhibit.sculpture.patches, held, focus, batch)
@@ -154,5 +151,47 @@ proof fn nearest_wishes_come_first(
         is_nearest_missing(exhibit.sculpture.patches, held, batch[..at], focus, goal)
       }
     }
+  } by {
+    prove every index in 0..turn { will_hold(held, batch[..at], nearest[index].1) } by {
+      prove wanted[..turn][index] == nearest[index].1
+    }
+
+    first_lacking_is_nearest(exhibit, held, batch[..at], focus, limit, nearest, turn)
+  }
+}
+
+// Of the refinements that the locator found, the first that's still lacking is the nearest of all.
+proof fn first_lacking_is_nearest(
+  exhibit: Exhibit,
+  held: BitSet,
+  sent: [u32],
+  focus: Point,
+  limit: Int,
+  nearest: [Rank],
+  turn: Int,
+) {
+  require nearest.size <= max_batch_size
+  require held.has(0), exhibit.locator.has_found(nearest, focus, limit, held)
+  require 0 <= turn < nearest.size, not will_hold(held, sent, nearest[turn].1)
+  require every index in 0..turn { will_hold(held, sent, nearest[index].1) }
+  claim is_nearest_missing(exhibit.sculpture.patches, held, sent, focus, nearest[turn].1)
+
+  patches = exhibit.sculpture.patches
+  (distance, goal) = nearest[turn]
+  prove goal < patches.size
+    and patches[goal].vertices is [vertex]
+    and distance == focus.distance_squared(vertex.point)
+
+  // Any other that's lacking was found later, or wasn't found since it comes after them all.
+  prove every index in turn..nearest.size { nearest[turn] <= nearest[index] }
+  prove every site in exhibit.locator.sites {
+    will_hold(held, sent, site.patch) or nearest[turn] <= rank_of(site, focus)
+  }
+
+  prove every number, other in patches { other.number == number }
+  prove every number in 1..patches.size {
+    will_hold(held, sent, patches[number].number)
+      or (patches[number].vertices is [vertex]
+        and nearest[turn] <= (focus.distance_squared(vertex.point), patches[number].number))
   }
 }

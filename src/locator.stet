@@ -167,12 +167,7 @@ pub fn Locator.nearest_missing(
   require count > 0
   proved require @may_skip(finished, held)
   claim @may_skip(finished, held)
-  claim result.size <= count and result.is_sorted() and @are_missing(result, focus, held)
-
-  // One is only left out if there are `count` others that come before it.
-  claim every site in @sites {
-    held.has(site.patch) or is_covered(result, count, rank_of(site, focus))
-  }
+  claim @has_found(result, focus, count, held)
 
   var search = Search { focus, count }
   if not @nodes.is_empty() { @visit(@nodes.size - 1, held, edit finished, edit search) }
@@ -180,13 +175,24 @@ pub fn Locator.nearest_missing(
   search.best.unordered().sorted()
 }
 
-pub spec fn Locator.are_missing(self, ranks: [Rank], focus: Point, held: BitSet) -> Bool {
+// The ranks are those of missing refinements, in order. One is only left out if there are `count`
+// ranks that come before it.
+pub spec fn Locator.has_found(self, ranks: [Rank], focus: Point, count: Int, held: BitSet) -> Bool {
+  ranks.size <= count
+    and ranks.is_sorted()
+    and @are_missing(ranks, focus, held)
+    and every site in @sites {
+      held.has(site.patch) or is_covered(ranks, count, rank_of(site, focus))
+    }
+}
+
+spec fn Locator.are_missing(self, ranks: [Rank], focus: Point, held: BitSet) -> Bool {
   every rank in ranks {
     not held.has(rank.1) and any site in @sites { rank == rank_of(site, focus) }
   }
 }
 
-pub spec fn is_covered(best: [Rank], count: Int, rank: Rank) -> Bool {
+spec fn is_covered(best: [Rank], count: Int, rank: Rank) -> Bool {
   best.has(rank) or (best.size == count and every other in best { other <= rank })
 }
 
