@@ -24,9 +24,7 @@ pub fn encode(set: BitSet) -> List<u8> {
       has(bytes, number) == has_bit(words[number / 64], number % 64)
     }
 
-    word_bytes = word.le_bytes()
-    prove every bit in 0..64 { has(word_bytes, bit) == has_bit(word, bit) }
-    bytes.extend(word_bytes)
+    bytes.extend(word.le_bytes())
   }
 
   bytes

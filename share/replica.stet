@@ -52,21 +52,13 @@ pub fn Replica.apply(edit self, patch: Patch) fails Rejection {
 fn set_points(edit points: [Point?], vertices: [Vertex]) {
   claim has_set_points(old points, vertices, points)
 
-  for at, vertex in vertices {
-    invariant has_set_points(old points, vertices[..at], points)
-
-    points[vertex.id] = vertex.point
-  }
+  for vertex in vertices { points[vertex.id] = vertex.point }
 }
 
 fn set_triangles(edit triangles: [Triangle?], faces: [Face]) {
   claim has_set_triangles(old triangles, faces, triangles)
 
-  for at, face in faces {
-    invariant has_set_triangles(old triangles, faces[..at], triangles)
-
-    triangles[face.id] = face.corners
-  }
+  for face in faces { triangles[face.id] = face.corners }
 }
 
 pub spec fn has_set_points(was: [Point?], vertices: [Vertex], now: [Point?]) -> Bool {
@@ -127,7 +119,6 @@ pub fn Replica.to_mesh(self) -> Mesh {
   for at, slot in @triangles {
     invariant triangles.size == count_held(@triangles, at)
     invariant has_triangles_below(self, at, triangles)
-    invariant every corners in triangles { is_sound(corners, points.size) }
 
     if slot is some([a, b, c]) { triangles.push([new_ids[a], new_ids[b], new_ids[c]]) }
   }

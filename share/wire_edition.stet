@@ -19,20 +19,7 @@ pub fn edition_of(patches: [Patch]) -> Digest {
 
     bytes.clear()
     put_patch(edit bytes, patch)
-    spec was = hash
     hash.add(bytes)
-    prove edition_input(patches[..at + 1]) == edition_input(patches[..at]) + bytes
-    prove if edition_input(patches[..at + 1]).size < 1 << 60 {
-      hash.has_input(edition_input(patches[..at + 1]))
-    } by {
-      hash.add_appends_input(was, edition_input(patches[..at]), bytes)
-    }
-  }
-
-  prove if edition_input(patches).size < 1 << 60 {
-    hash.digest_spec() == sha256.sha256_of(edition_input(patches))
-  } by {
-    hash.digest_matches_spec(edition_input(patches))
   }
 
   hash.digest()

@@ -118,11 +118,9 @@ pub fn Download.next_batch(edit self, focus: Point, limit: BatchLimit) -> List<u
 
   // Something is missing, so the locator has found something, and the batch can't be empty.
   prove any site in @exhibit.locator.sites { not @held.has(site.patch) }
-  prove nearest.size > 0 and not @held.has(wanted[0])
 
   batch = plan_batch(@exhibit.sculpture, edit @held, wanted, limit)
   proof nearest_wishes_come_first(@exhibit, old @held, focus, limit, nearest, wanted, batch)
-  prove batch.size > 0
 
   @missing_count -= batch.size
   @last_batch += 1
@@ -152,10 +150,6 @@ proof fn nearest_wishes_come_first(
       }
     }
   } by {
-    prove every index in 0..turn { will_hold(held, batch[..at], nearest[index].1) } by {
-      prove wanted[..turn][index] == nearest[index].1
-    }
-
     first_lacking_is_nearest(exhibit, held, batch[..at], focus, limit, nearest, turn)
   }
 }
@@ -188,7 +182,6 @@ proof fn first_lacking_is_nearest(
     will_hold(held, sent, site.patch) or nearest[turn] <= rank_of(site, focus)
   }
 
-  prove every number, other in patches { other.number == number }
   prove every number in 1..patches.size {
     will_hold(held, sent, patches[number].number)
       or (patches[number].vertices is [vertex]

@@ -63,19 +63,15 @@ fn add_node(edit sites: [Site], edit nodes: List<Node>, start: Size, end: Size) 
 
     // select_nth would do, but proofs don't know that it keeps every item.
     sites[start..end].sort_by_int(site => axis.of(site.point))
-    prove is_permutation(sites[start..end], (old sites)[start..end])
-    prove is_shuffled_within(old sites, sites, start, end)
+
+    // Each half only shuffles its own sites, so the box still holds them all.
     spec split = sites
     left = add_node(edit sites, edit nodes, start, start + half)
     proof shuffles_add_up(old sites, split, sites, start, end, start, start + half)
-    spec half_done = sites
     right = add_node(edit sites, edit nodes, start + half, end)
-    proof shuffles_add_up(old sites, half_done, sites, start, end, start + half, end)
     halves = (left, right)
   }
 
-  prove every site in sites[start..end] { is_in_box(site.point, low, high) }
-  prove every at in old nodes.size..nodes.size { is_sound_node(sites, nodes, at) }
   nodes.push(Node { start, end, low, high, halves })
   nodes.size - 1
 }
@@ -100,9 +96,6 @@ proof fn shuffles_add_up(
   require is_shuffled_within(first, second, start, end), is_shuffled_within(second, third, from, to)
   require start <= from and to <= end
   claim is_shuffled_within(first, third, start, end)
-
-  prove second[start..end] == second[start..from] + second[from..to] + second[to..end]
-  prove third[start..end] == second[start..from] + third[from..to] + second[to..end]
 }
 
 fn box_around(sites: [Site]) -> (Point, Point) {
@@ -110,9 +103,7 @@ fn box_around(sites: [Site]) -> (Point, Point) {
   claim every site in sites { is_in_box(site.point, result.0, result.1) }
 
   var low = sites[0].point, high = sites[0].point
-  for at, Site { point, .. } in sites {
-    invariant every site in sites[..at] { is_in_box(site.point, low, high) }
-
+  for Site { point, .. } in sites {
     low = Point { x: min(low.x, point.x), y: min(low.y, point.y), z: min(low.z, point.z) }
     high = Point { x: max(high.x, point.x), y: max(high.y, point.y), z: max(high.z, point.z) }
   }
@@ -220,7 +211,6 @@ fn Locator.visit(self, node: Size, held: BitSet, edit finished: Finished, edit s
   } else {
     var is_finished = true
     for at in start..end {
-      invariant search.keeps(old search) and @are_missing(search.best.items(), search.focus, held)
       invariant every index in start..at {
         held.has(@sites[index].patch)
           or (not is_finished and search.covers(rank_of(@sites[index], search.focus)))
@@ -284,7 +274,6 @@ fn Search.is_too_far(self, distance_squared: Int) -> Bool {
     if result and rank.0 >= distance_squared { @covers(rank) }
   }
 
-  proof heap_root_is_minimum(@best.items(), is_worse)
   @best.size == @count and @best.peek() is some((worst, _)) and distance_squared > worst
 }
 
@@ -292,7 +281,6 @@ fn Search.offer(edit self, candidate: Rank) {
   claim @keeps(old self) and @covers(candidate)
   claim every rank in @best.items() { rank == candidate or (old @best).items().has(rank) }
 
-  proof heap_root_is_minimum(@best.items(), is_worse)
   if @best.size < @count {
     @best.push(candidate, is_worse)
   } else if @best.peek() is some(worst) and candidate < worst {

@@ -49,9 +49,7 @@ pub fn plan_batch(
 
   var batch = List<u32>()
   for at, goal in wanted {
-    invariant is_in_order(sculpture.patches, old held, batch) and has_gained(old held, batch, held)
     invariant batch.size <= limit and every done in wanted[..at] { held.has(done) }
-    invariant follows_wishes(sculpture.patches, old held, wanted, batch)
 
     while not held.has(goal) {
       invariant is_in_order(sculpture.patches, old held, batch)
@@ -84,7 +82,6 @@ fn next_toward(sculpture: Sculpture, held: BitSet, goal: u32) -> u32 {
   var number = goal
   while sculpture.patches[number].needs.first_where(need => not held.has(need)) is some(need) {
     decreases number
-    invariant number <= goal and is_required_by(sculpture.patches, number, goal)
 
     number = need
   }

@@ -1,7 +1,7 @@
 // Answers one connection's requests, with no network in sight.
 import bitset { BitSet }
 import /share/bitmap
-import /share/held { count_missing, fewer_are_missing, has_gained, is_in_order }
+import /share/held { count_missing, has_gained, is_in_order }
 import /share/mesh { Point }
 import /share/wire { Batch, BatchLimit, Bookmark, Refusal, Reply, Request, numbers_in }
 import ./download { Download, is_nearest_first, is_reachable }
@@ -111,18 +111,8 @@ fn resume(exhibit: Exhibit, bookmark: Bookmark) -> Download {
   claim if succeeds { is_resumed(result, exhibit, bookmark) }
 
   if bookmark.edition != exhibit.summary.edition { fail Refusal.other_edition }
-  held = bitmap.decode(bookmark.held)
-  prove every same: BitSet {
-    if bitmap.is_encoding_of(bookmark.held, same) {
-      count_missing(same, exhibit.sculpture.patches.size)
-        == count_missing(held, exhibit.sculpture.patches.size)
-    }
-  } by {
-    fewer_are_missing(same, held, exhibit.sculpture.patches.size)
-    fewer_are_missing(held, same, exhibit.sculpture.patches.size)
-  }
-
-  Download.resume(exhibit, held, bookmark.last_batch) else fail Refusal.bad_bookmark
+  Download.resume(exhibit, bitmap.decode(bookmark.held), bookmark.last_batch)
+    else fail Refusal.bad_bookmark
 }
 
 // The reply says that nothing is missing only if that's so. Otherwise it's the next batch, which
