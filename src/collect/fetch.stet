@@ -34,7 +34,13 @@ pub fn download(server: Peer, order: Order) -> Mesh {
   // Whatever the server sends, each triangle refers to three distinct points.
   claim if succeeds { has_sound_triangles(result) }
 
-  // A download that a batch was rejected from is never used.
+  // It never starts again once it has the rough shape, and it returns what it holds at the end.
+  claim before Progress.open(_, _, _) { not Progress.open returned _ }
+  claim if succeeds {
+    last download_on_one_connection returned mesh and mesh == result
+  }
+
+  // Once a batch has been rejected, there's no mesh.
   claim if succeeds { Progress.add never failed }
 
   // If all the detail that came was one sculpture's, a whole download is that sculpture's original.
@@ -47,6 +53,7 @@ pub fn download(server: Peer, order: Order) -> Mesh {
   var progress: Progress? = none, retries = Backoff.new(8, 250ms, 10s)
   loop {
     invariant Progress.add never failed
+    invariant if Progress.open returned _ { progress is not none }
     invariant every sculpture: Sculpture {
       if has_only_heard_of(sculpture) and progress is some(so_far) {
         is_part_of(so_far.replica, sculpture)
@@ -74,7 +81,7 @@ spec fn has_only_heard_of(sculpture: Sculpture) -> Bool {
 }
 
 fn download_on_one_connection(server: Peer, order: Order, edit saved: Progress?) -> Mesh {
-  // Once it has some detail, it never starts again. It resumes from exactly what it holds.
+  // It resumes from exactly what it holds, and loses none of that.
   claim before ask(_, request) {
     match request {
       :open(name) => old saved is none and name == order.name
@@ -90,7 +97,11 @@ fn download_on_one_connection(server: Peer, order: Order, edit saved: Progress?)
       and later.replica.held.has_all(earlier.replica.held)
   }
 
-  claim if succeeds { has_sound_triangles(result) }
+  claim if Progress.open returned _ { saved is not none }
+  claim if succeeds {
+    has_sound_triangles(result) and saved is some(later) and result == later.replica.to_mesh()
+  }
+
   claim if succeeds or fails Broken { Progress.add never failed }
   claim every sculpture: Sculpture {
     if has_only_heard_of(sculpture)
@@ -146,7 +157,7 @@ fn ask(edit connection: Connection, request: Request) -> Reply {
   // A reply is only used if it came in a whole frame with the right CRC, and it's read as it was
   // sent.
   claim if succeeds {
-    any frame.read(_, _) returned body { Reply.decode(body) == result }
+    last frame.read returned read and Reply.decode(read) == result
   }
 
   body = {

@@ -68,7 +68,7 @@ pub fn Progress.is_next(self, batch: Batch) -> Bool {
 
 // If it fails on one of the batch's patches, it keeps those before that one.
 pub fn Progress.add(edit self, batch: Batch) {
-  claim @summary == old @summary
+  claim @summary == old @summary and @replica.held.has_all(old @replica.held)
   claim if not (old self).is_next(batch) { fails and identical(self, old self) }
   claim if succeeds {
     @last_batch == batch.number
