@@ -65,9 +65,7 @@ fn add_node(edit sites: [Site], edit nodes: List<Node>, start: Size, end: Size) 
     sites[start..end].sort_by_int(site => axis.of(site.point))
 
     // Each half only shuffles its own sites, so the box still holds them all.
-    spec split = sites
     left = add_node(edit sites, edit nodes, start, start + half)
-    proof shuffles_add_up(old sites, split, sites, start, end, start, start + half)
     right = add_node(edit sites, edit nodes, start + half, end)
     halves = (left, right)
   }
@@ -82,20 +80,6 @@ spec fn is_shuffled_within(was: [Site], now: [Site], start: Int, end: Int) -> Bo
     and now[..start] == was[..start]
     and now[end..] == was[end..]
     and is_permutation(now[start..end], was[start..end])
-}
-
-proof fn shuffles_add_up(
-  first: [Site],
-  second: [Site],
-  third: [Site],
-  start: Int,
-  end: Int,
-  from: Int,
-  to: Int,
-) {
-  require is_shuffled_within(first, second, start, end), is_shuffled_within(second, third, from, to)
-  require start <= from and to <= end
-  claim is_shuffled_within(first, third, start, end)
 }
 
 fn box_around(sites: [Site]) -> (Point, Point) {

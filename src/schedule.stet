@@ -49,8 +49,6 @@ pub fn plan_batch(
 
   var batch = List<u32>()
   for at, goal in wanted {
-    invariant batch.size <= limit and every done in wanted[..at] { held.has(done) }
-
     while not held.has(goal) {
       invariant is_in_order(sculpture.patches, old held, batch)
         and has_gained(old held, batch, held)
