@@ -307,6 +307,7 @@ test "whatever happens to the server or the network for a while, the collector g
 
     exit_code = download.wait_for_exit(10m)
     if exit_code == 137 { return }                        // Its own machine went down.
+    if exit_code == 143 { return }                        // Its own machine was shut down.
     if download.stderr().contains(`"standard output"`) {  // It couldn't print the model.
       expect exit_code == 1
     } else {
