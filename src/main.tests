@@ -365,3 +365,17 @@ test "the collector writes nothing if the model changes during an unfinished dow
     expect download.stderr().contains("the server said other_edition")
   })
 }
+
+// On two cores, the server takes this long to restart with the largest models.
+test "a download outlasts a slow restart" with scenarios {
+  with_server_and_collector(() => {
+    arguments = "--server server:8090 --model head --batch-size 1"
+    download = host("desk").start_command(arguments, program: "collect")
+    wait(20ms)
+    kill()
+    wait(28s)
+    start([])
+    expect download.wait_for_exit(1m) == 0 and download.stdout() == obj_of(original(:head))
+    expect download.stderr().contains("trying again")
+  })
+}
