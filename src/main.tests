@@ -1,7 +1,8 @@
 // These tests run the real main on a simulated network and clock.
 import bitset { BitSet }
 import server/scenarios {
-  CommandResult, checkpoint, close, host, kill, start, send_sigterm, wait, write_bytes,
+  CommandResult, checkpoint, close, heal_network, host, kill, partition, start, send_sigterm, wait,
+  write_bytes,
 }
 import /share/bitmap
 import /share/frame
@@ -377,5 +378,24 @@ test "a download outlasts a slow restart" with scenarios {
     start([])
     expect download.wait_for_exit(1m) == 0 and download.stdout() == obj_of(original(:head))
     expect download.stderr().contains("trying again")
+  })
+}
+
+test "a download outlasts any kind of break that's over within two minutes" with scenarios {
+  with_server_and_collector(() => {
+    arguments = "--server server:8090 --model head --batch-size 1"
+    download = host("desk").start_command(arguments, program: "collect")
+    wait(20ms)
+    kind = each(Break.all)
+    match kind {
+      :dropped_connection => partition([host("desk")])
+      :crash => kill()
+      :shutdown => send_sigterm()
+    }
+
+    wait(each(1s, 15s, 45s, 2m))
+    expect download.exit_code() is none
+    if kind is :dropped_connection { heal_network() } else { start([]) }
+    expect download.wait_for_exit(1m) == 0 and download.stdout() == obj_of(original(:head))
   })
 }
