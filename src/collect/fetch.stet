@@ -12,6 +12,11 @@ import ./progress { Progress, is_about, is_bookmark_of, unexpected_reply }
 
 const max_reply_size = 4 << 20
 
+// A wrong address should be reported soon. But once there's detail to lose, the tries have to
+// outlast a restart, in which the server makes its models again. These take over two minutes.
+const tries_to_open = 8
+const tries_to_resume = 32
+
 // What to ask for. With no `batch_count`, it's the whole model.
 pub data Order { name: Text, focus: Point, limit: BatchLimit, batch_count: Size? }
 
@@ -29,7 +34,7 @@ pub fn list(server: Peer) -> List<Summary> {
   summaries
 }
 
-// Resumes whenever the connection breaks, until eight tries in a row have brought nothing.
+// Resumes whenever the connection breaks, until too many tries in a row have brought nothing.
 pub fn download(server: Peer, order: Order) -> Mesh {
   // Whatever the server sends, each triangle refers to three distinct points.
   claim if succeeds { has_sound_triangles(result) }
@@ -50,7 +55,7 @@ pub fn download(server: Peer, order: Order) -> Mesh {
     }
   }
 
-  var progress: Progress? = none, retries = Backoff.new(8, 250ms, 10s)
+  var progress: Progress? = none, retries = allow_tries(tries_to_open)
   loop {
     invariant Progress.add never failed
     invariant if Progress.open returned _ { progress is not none }
@@ -62,9 +67,9 @@ pub fn download(server: Peer, order: Order) -> Mesh {
 
     batch_before = progress?.last_batch
     return download_on_one_connection(server, order, edit progress) catch Broken(broken) {
-      // A try that brought some detail isn't one of the eight.
+      // A try that brought some detail isn't counted.
       if progress?.last_batch != batch_before {
-        retries.reset()
+        retries = allow_tries(tries_to_resume)
       } else if not retries.wait() {
         fail broken
       }
@@ -74,6 +79,8 @@ pub fn download(server: Peer, order: Order) -> Mesh {
     }
   }
 }
+
+fn allow_tries(count: Int) -> Backoff { Backoff.new(count, 250ms, 10s) }
 
 // Each rough shape and batch that has come so far was this sculpture's.
 spec fn has_only_heard_of(sculpture: Sculpture) -> Bool {

@@ -127,8 +127,7 @@ fn long_gem_patches() -> List<Patch> {
     + List.filled_by(18, at => Patch { number: u32(at + 3), needs: [0], vertices: [], faces: [] })
 }
 
-test "any number of breaks is survived, if one try in every eight brings some detail"
-    with scenarios {
+test "any number of breaks is survived, if one try in every 32 brings some detail" with scenarios {
   scenarios.run(main, autostart: false, () => {
     patches = long_gem_patches()
     about = Summary { ..summary, patch_count: 21, edition: edition_of(patches) }
@@ -137,7 +136,7 @@ test "any number of breaks is survived, if one try in every eight brings some de
     exchange([], :open("gem"))
     exchange(framed(:rough(about, patches[0])), next)
 
-    tries_for_each_batch = each(1, 8)
+    tries_for_each_batch = each(1, 8, 32)
     for patch in patches[1..] {
       missing_count = 20 - patch.number
       for _ in 0..tries_for_each_batch {
@@ -154,13 +153,13 @@ test "any number of breaks is survived, if one try in every eight brings some de
   })
 }
 
-test "it gives up after eight tries in a row that bring no detail" with scenarios {
+test "it gives up after 32 tries in a row that bring no detail" with scenarios {
   scenarios.run(main, autostart: false, () => {
     listen_at("gallery", 9000)
     collector = main_host().start_command(command)
     send_up_to_first_batch()
 
-    for _ in 0..8 {
+    for _ in 0..32 {
       listen_at("gallery", 9000)
       exchange([], resume_request(summary, 1))
       exchange(framed(:resumed(1)), next)
