@@ -170,3 +170,15 @@ test "it gives up after 32 tries in a row that bring no detail" with scenarios {
     expect collector.wait_for_exit(1s) == 1 and collector.stdout() == ""
   })
 }
+
+// Eight zeros are a frame with no body, and its CRC is right.
+test "a batch that arrives as zeros is asked for again" with scenarios {
+  scenarios.run(main, autostart: false, () => {
+    listen_at("gallery", 9000)
+    collector = main_host().start_command(command)
+    send_up_to_first_batch()
+
+    _ = write_bytes("gallery", batch(2, gem_patches()[2]).map(_ => u8(0)), 100ms)
+    expect_resume_after_first_batch(collector)
+  })
+}
