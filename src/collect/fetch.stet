@@ -167,6 +167,9 @@ fn ask(edit connection: Connection, request: Request) -> Reply {
     last frame.read returned read and Reply.decode(read) == result
   }
 
+  // Nothing that goes wrong on the way ends the download. Only the server's refusal does.
+  claim succeeds or fails Broken or Reply.decode returned :refused(_)
+
   body = {
     connection.send(frame.wrap(request.encode()))
     frame.read(edit connection, max_reply_size)
