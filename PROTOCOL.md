@@ -13,6 +13,8 @@ Every message is a frame: the size of its body, the body, and the body's CRC-32 
 | hash | 32 bytes |
 | point | Signed x, y and z in micrometers, each within 500,000,000 of 0 |
 
+Treat a reply that can't be read as damaged, even if its CRC is right, as it is for eight zero bytes.
+
 ## Requests and replies
 | Request | Reply |
 |-|-|

@@ -177,7 +177,8 @@ fn ask(edit connection: Connection, request: Request) -> Reply {
     fail Broken { cause: "no whole reply came: {e}" }
   }
 
-  match Reply.decode(body) catch _ { fail unexpected_reply() } {
+  // Some damage passes the CRC, as a frame of nothing but zeros does.
+  match Reply.decode(body) catch _ { fail Broken { cause: "the reply couldn't be read" } } {
     :refused(refusal) => {
       // A frame whose size was damaged on the way may be refused as too large.
       if refusal is :busy | :damaged_request | :bad_request {
