@@ -182,3 +182,20 @@ test "a batch that arrives as zeros is asked for again" with scenarios {
     expect_resume_after_first_batch(collector)
   })
 }
+
+test "a model's name can't add a line to the list, or control the terminal" with scenarios {
+  scenarios.run(main, autostart: false, () => {
+    listen_at("gallery", 9000)
+    collector = main_host().start_command("--server 127.0.0.1:9000")
+    exchange([], :list)
+
+    (name, shown) = each(
+      ("Vénus de Milo", "Vénus de Milo"),
+      ("\u{1b}[2Jgem", `\u{1b}[2Jgem`),
+      ("gem\nhead", `gem\u{a}head`),
+    )
+    _ = write_bytes("gallery", framed(:catalog([Summary { ..summary, name }])), 1s)
+    expect collector.wait_for_exit(1m) == 0
+    expect collector.stdout() == "{shown}: 6 points, 8 triangles\n"
+  })
+}
