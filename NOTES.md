@@ -16,5 +16,6 @@
 ## Other rules
 - `collect` keeps its progress in memory. It resumes when a connection breaks, but a new run starts from the rough shape.
 - `collect` treats 30 s of silence as a break, and so too a reply that it can't read, `busy`, `damaged_request` and `bad_request`. It gives up after eight tries to get the rough shape, or later after 32 in a row that bring no detail, which outlast any break of two minutes. It then writes nothing, and exits with 1.
+- `collect` lists a control character in a model's name as an escape, such as `\u{1b}`.
 - In the OBJ file of an unfinished model, the points are numbered again without gaps.
 - Of two refinements that are equally near, the coarser comes first.

@@ -1,4 +1,5 @@
 import cli
+import error
 import io
 import settings
 import /share/mesh { Coordinate, Mesh, Point }
@@ -36,7 +37,8 @@ expect ["", "1,2", "1,2,3,4", "1,2,z", "500000001,0,0"].all(text => parse_point(
 
 fn print_catalog(server: settings.Peer) {
   for model in fetch.list(server) {
-    Console.print("{model.name}: {model.point_count} points, {model.triangle_count} triangles")
+    name = error.printable(model.name, Int.max_value())  // The server could send anything.
+    Console.print("{name}: {model.point_count} points, {model.triangle_count} triangles")
   }
 }
 
