@@ -399,3 +399,10 @@ test "a download outlasts any kind of break that's over within two minutes" with
     expect download.wait_for_exit(1m) == 0 and download.stdout() == obj_of(original(:head))
   })
 }
+
+test "the list of models goes where --out says" with scenarios {
+  with_server_and_collector(() => {
+    expect collect("--out models.txt") == CommandResult { exit_code: 0, stdout: "", stderr: "" }
+    expect host("desk").read_file("models.txt") == collect("").stdout
+  })
+}
