@@ -17,6 +17,9 @@ data Options is cli.Cli {
 }
 
 pub fn main() {
+  // Nothing but the help is printed directly, since that would ignore --out.
+  claim never uses Console except [cli.read, io.save_or_print]
+
   options = cli.read<Options>("collect")
   focus = parse_point(options.look)
     else fail cli.invalid("collect", "--look takes X,Y,Z, each within 500000000 of 0")
