@@ -3,7 +3,7 @@ import error
 import io
 import settings
 import /share/mesh { Coordinate, Mesh, Point }
-import /share/wire { BatchLimit }
+import /share/wire { BatchLimit, Summary }
 import ./fetch { Order }
 
 // Downloads a sculpture as an OBJ file, or lists the gallery's sculptures.
@@ -23,9 +23,10 @@ pub fn main() {
   options = cli.read<Options>("collect")
   focus = parse_point(options.look)
     else fail cli.invalid("collect", "--look takes X,Y,Z, each within 500000000 of 0")
-  name = options.model else return print_catalog(options.server)
+  out = options.out?.path()
+  name = options.model else return save_catalog(fetch.list(options.server), out)
   order = Order { name, focus, limit: options.batch_size, batch_count: options.batches }
-  save(fetch.download(options.server, order), options.out?.path())
+  save_mesh(fetch.download(options.server, order), out)
 }
 
 fn parse_point(text: Str) -> Point? {
@@ -38,15 +39,17 @@ fn parse_coordinate(text: Str) -> Coordinate? { Coordinate.of(try text.to_int())
 expect parse_point("1,-2,3") == Point { x: 1, y: -2, z: 3 }
 expect ["", "1,2", "1,2,3,4", "1,2,z", "500000001,0,0"].all(text => parse_point(text) is none)
 
-fn print_catalog(server: settings.Peer) {
-  for model in fetch.list(server) {
-    name = error.printable(model.name, Int.max_value())  // The server could send anything.
-    Console.print("{name}: {model.point_count} points, {model.triangle_count} triangles")
-  }
+fn save_catalog(models: [Summary], path: Path?) {
+  io.save_or_print(path, add => {
+    for model in models {
+      name = error.printable(model.name, Int.max_value())  // The server could send anything.
+      add("{name}: {model.point_count} points, {model.triangle_count} triangles\n")
+    }
+  })
 }
 
 // OBJ numbers its points from 1.
-fn save(mesh: Mesh, path: Path?) {
+fn save_mesh(mesh: Mesh, path: Path?) {
   io.save_or_print(path, add => {
     for point in mesh.points { add("v {point.x} {point.y} {point.z}\n") }
     for [a, b, c] in mesh.triangles { add("f {a + 1} {b + 1} {c + 1}\n") }
