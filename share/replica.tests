@@ -1,4 +1,4 @@
-import ./samples { face, gem, gem_patches, point }
+import ./samples { face, gem, gem_patches, large_patch, point }
 import ./shapes { is_closed }
 
 fn rough_gem() -> Replica {
@@ -38,4 +38,11 @@ test "a patch that doesn't fit is rejected, and changes nothing" {
   var replica = rough_gem()
   expect replica.apply(patch) fails reason
   expect replica.to_mesh() == rough_gem().to_mesh() and replica.held.list() == [0]
+}
+
+// This fits in one reply of 4 MB.
+test "a huge rough shape doesn't hang the collector" {
+  var replica = Replica(1, 500_000, 500_000)
+  replica.apply(large_patch(500_000, 500_000))
+  expect replica.to_mesh().triangles.size == 500_000
 }

@@ -41,3 +41,14 @@ pub fn gem_patches() -> List<Patch> {
     Patch { number: 2, needs: [0, 1], vertices: [vertices[5]], faces: second },
   ]
 }
+
+// Each triangle uses the last points, which a search from the front would find last.
+pub fn large_patch(point_count: Size, triangle_count: Size) -> Patch {
+  last = u32(point_count - 1)
+  Patch {
+    number: 0,
+    needs: [],
+    vertices: List.filled_by(point_count, id => Vertex { id: u32(id), point: point(0, 0, 0) }),
+    faces: List.filled_by(triangle_count, id => face(u32(id), last - 2, last - 1, last)),
+  }
+}
