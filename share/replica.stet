@@ -81,13 +81,15 @@ pub fn Replica.rejection(self, patch: Patch) -> Rejection? {
   if patch.faces.any(face => face.id >= @triangles.size) { return :unknown_id }
   if @held.has(patch.number) { return :repeated }
   if not patch.needs.all(need => @held.has(need)) { return :too_early }
-  if not patch.faces.all(face => @can_draw(face, patch)) { return :bad_triangle }
+
+  added = Set.of(patch.vertices.map(vertex => vertex.id))
+  if not patch.faces.all(face => @can_draw(face, added)) { return :bad_triangle }
   none
 }
 
-fn Replica.can_draw(self, face: Face, patch: Patch) -> Bool {
+fn Replica.can_draw(self, face: Face, added: Set<u32>) -> Bool {
   face.has_distinct_corners()
-    and face.corners.all(corner => @has_point(corner) or patch.adds_point(corner))
+    and face.corners.all(corner => @has_point(corner) or added.has(corner))
 }
 
 pub fn Replica.has_point(self, id: u32) -> Bool { id < @points.size and @points[id] is not none }
