@@ -7,7 +7,8 @@ import /share/wire { Batch, BatchLimit, Bookmark, Refusal, Reply, Request, numbe
 import ./download { Download, is_nearest_first, is_reachable }
 import ./gallery { Exhibit }
 
-pub type Session { pub readonly exhibits: [Exhibit], pub readonly download: Download? }
+// It's unique, since a copy wouldn't know what had been sent since it was made.
+pub unique type Session { pub readonly exhibits: [Exhibit], pub readonly download: Download? }
 
 pub fn Session.new(exhibits: [Exhibit]) -> Session { Session { exhibits, download: none } }
 

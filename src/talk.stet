@@ -37,6 +37,9 @@ fn answer_requests(edit connection: listener.Connection, exhibits: [Exhibit]) {
   claim before Session.answer(_, _) { send_reply.calls.size == Session.answer.calls.size }
   claim never uses listener.Connection.send except [send_reply]
 
+  // One session gives all the answers, so it knows all that the caller has been sent.
+  claim Session.new.calls.size == 1
+
   var session = Session(exhibits)
   loop {
     connection.mark_idle()  // A shutdown doesn't wait for a connection that is between requests.
