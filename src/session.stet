@@ -89,7 +89,8 @@ pub spec fn is_new(download: Download, exhibit: Exhibit) -> Bool {
     and every number: Int { download.held.has(number) == (number == 0) }
 }
 
-// The bookmark is for this edition, and some download could have left it.
+// The bookmark is for this edition, a caller could hold its patches, and they're enough to give
+// each of its batches a refinement.
 pub spec fn is_resumable(bookmark: Bookmark, exhibit: Exhibit) -> Bool {
   patches = exhibit.sculpture.patches
   bookmark.edition == exhibit.summary.edition and any held: BitSet {
