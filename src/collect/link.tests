@@ -17,6 +17,11 @@ pub data Run { exit_code: Int, stdout: Text, stderr: Text, requests: List<Reques
 
 pub fn Run.point_count(self) -> Int { @stdout.count("v ") }
 
+// How many refinements each request for a batch asked for.
+pub fn Run.limits(self) -> List<Int> {
+  @requests.filter_map(request => if request is :next(_, limit) { Int(limit) } else { none })
+}
+
 // `capacity` says how many bytes of replies each connection brings, by its number from 0.
 pub fn collect_over(exhibit: Exhibit, arguments: Str, capacity: fn(Int) -> Int) -> Run {
   collector = start_collector(exhibit, arguments)
