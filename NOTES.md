@@ -5,7 +5,6 @@
 - **What is "near"?** Here it's the straight distance from the point of interest to the point that a refinement adds. Whether that part faces the collector doesn't count.
 - **How many triangles are "far too many"?** Here each model has about 500,000, and the operator may ask for up to 4,000,000.
 - **Should a download outlive `collect` itself?** Here its progress is in memory. It resumes when a connection breaks, but a new run starts from the rough shape. It could keep its batches in a file.
-- **What if a link never lasts for one batch?** The default one is about 300 KB. Here `collect` gives up, and the collector has to choose a smaller `--batch-size`. It could ask for less by itself.
 - **Does "checked" cover forgery?** Here it only covers damage. Whoever controls the server or the link can send any shape, with a digest to match. Ruling out the link would take TLS or signed batches.
 - **Will many collectors share an address, as behind a proxy?** While callers from one address keep the server's core busy, a new one from there may wait until they finish, and other addresses don't. With the listener's `queues_new_callers: false`, everyone would slow down alike.
 
@@ -16,9 +15,11 @@
 4. The part that I'm looking at is sharpened first.
 5. If my download breaks, it resumes from the detail that I hold, and ends with the full model.
 6. A damaged batch, or detail from some other model, never becomes part of my copy.
+7. If each connection lasts long enough to bring the rough shape, or to resume and bring one refinement, my download finishes.
 
 ## Other rules
 - `collect` treats 30 s of silence as a break, and so too a reply that it can't read, `busy`, `damaged_request` and `bad_request`. It gives up after eight tries to get the rough shape, or later after 32 in a row that bring no detail, which outlast any break of two minutes. It then writes nothing, and exits with 1.
+- After a lost batch, `collect` asks for half as many refinements, and after one that arrives, twice as many, up to `--batch-size`. A try after which it asks for less isn't one of the 32, and the next follows at once.
 - `collect` only tries once to list the models. It shows a control character in a model's name as an escape, such as `\u{1b}`.
 - In the OBJ file of an unfinished model, the points are numbered again without gaps.
 - Of two refinements that are equally near, the coarser comes first.

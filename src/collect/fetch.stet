@@ -5,7 +5,7 @@ import net
 import settings { Peer }
 import server/listener { Connection }
 import /share/frame
-import /share/mesh { Mesh, Point, has_sound_triangles }
+import /share/mesh { Mesh, Point, has_sound_triangles, max_triangles }
 import /share/wire { BatchLimit, Reply, Request, Summary, request_bytes }
 import /src/sculpture { Sculpture, is_part_of }
 import ./progress { Progress, is_about, is_bookmark_of, unexpected_reply }
@@ -19,6 +19,12 @@ const tries_to_resume = 32
 
 // What to ask for. With no `batch_count`, it's the whole model.
 pub data Order { name: Text, focus: Point, limit: BatchLimit, batch_count: Size? }
+
+// How many refinements to end up with, if the model has that many. `batch_count` stands for full
+// batches, however small the link makes them.
+fn Order.goal(self) -> Size {
+  if @batch_count is some(count) and count < max_triangles { count * @limit } else { max_triangles }
+}
 
 // A failure that a new connection may cure.
 type Broken { cause: LogLine }
@@ -56,7 +62,9 @@ pub fn download(server: Peer, order: Order) -> Mesh {
   }
 
   var progress: Progress? = none, retries = allow_tries(tries_to_open)
+  var pace: BatchLimit = order.limit  // how many refinements to ask for at a time
   loop {
+    invariant pace <= order.limit
     invariant Progress.add never failed
     invariant if Progress.open returned _ { progress is not none }
     invariant every sculpture: Sculpture {
@@ -65,12 +73,17 @@ pub fn download(server: Peer, order: Order) -> Mesh {
       }
     }
 
-    batch_before = progress?.last_batch
-    return download_on_one_connection(server, order, edit progress) catch Broken(broken) {
-      // A try that brought some detail isn't counted.
+    (batch_before, pace_before) = (progress?.last_batch, pace)
+    return download_on_one_connection(
+      server,
+      order,
+      edit pace,
+      edit progress,
+    ) catch Broken(broken) {
+      // A try isn't counted if it brought some detail, or if the next will ask for less.
       if progress?.last_batch != batch_before {
         retries = allow_tries(tries_to_resume)
-      } else if not retries.wait() {
+      } else if pace == pace_before and not retries.wait() {
         fail broken
       }
 
@@ -87,13 +100,21 @@ spec fn has_only_heard_of(sculpture: Sculpture) -> Bool {
   every ask(_, _) returned reply { is_about(reply, sculpture) }
 }
 
-fn download_on_one_connection(server: Peer, order: Order, edit saved: Progress?) -> Mesh {
+fn download_on_one_connection(
+  server: Peer,
+  order: Order,
+  edit pace: BatchLimit,
+  edit saved: Progress?,
+) -> Mesh {
+  require pace <= order.limit
+  claim pace <= order.limit
+
   // It resumes from exactly what it holds, and loses none of that.
   claim before ask(_, request) {
     match request {
       :open(name) => old saved is none and name == order.name
       :resume(bookmark) => old saved is some(earlier) and is_bookmark_of(bookmark, earlier)
-      :next(focus, limit) => focus == order.focus and limit == order.limit
+      :next(focus, limit) => focus == order.focus and limit <= order.limit
       :list => false
     }
   }
@@ -128,7 +149,8 @@ fn download_on_one_connection(server: Peer, order: Order, edit saved: Progress?)
   }
 
   edit progress = saved else panic("the model is open")
-  while progress.missing_count > 0 and order.batch_count != Size(progress.last_batch) {
+  while progress.missing_count > 0 and progress.refinement_count() < order.goal() {
+    invariant pace <= order.limit
     invariant Progress.add never failed
     invariant if old saved is some(earlier) {
       progress.summary == earlier.summary and progress.replica.held.has_all(earlier.replica.held)
@@ -141,9 +163,15 @@ fn download_on_one_connection(server: Peer, order: Order, edit saved: Progress?)
       }
     }
 
-    :batch(batch) =
-      ask(edit connection, :next(order.focus, order.limit)) else fail unexpected_reply()
+    limit = min(pace, order.goal() - progress.refinement_count())
+    reply = ask(edit connection, :next(order.focus, limit)) catch Broken(broken) {
+      pace = min(limit, progress.missing_count).ceil_div(2)
+      fail broken
+    }
+
+    :batch(batch) = reply else fail unexpected_reply()
     progress.add(batch)
+    pace = min(2 * pace, order.limit)
   }
 
   progress.checked_mesh()

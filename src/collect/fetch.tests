@@ -3,7 +3,7 @@ import server/scenarios
 import /share/frame
 import /share/mesh { Point }
 import /share/wire { Batch, BatchLimit, Reply }
-import ./link { collect, collect_over, head, with_collector }
+import ./link { collect, collect_over, head, sound, with_collector }
 
 test "a link that never lasts for a whole batch still delivers the model" with scenarios {
   with_collector(() => {
@@ -50,5 +50,39 @@ test "any link that can bring one refinement gives the same shape as a sound one
     expect run.exit_code == 0 and run.point_count() == 300 + wanted
     expect run.stdout == collect(arguments).stdout
     expect run.limits().all(limit => limit <= batch_size)
+  })
+}
+
+test "once the link recovers, the batches work back up to --batch-size" with scenarios {
+  with_collector(() => {
+    run = collect_over(head, "--batch-size 20", at => if at < 5 {
+      least_capacity(at)
+    } else {
+      sound
+    })
+
+    expect run.limits() == [20, 10, 5, 3, 2, 1, 2, 4, 8, 16] + List.filled(8, 20)
+    expect run.exit_code == 0 and run.stdout == collect("").stdout
+  })
+}
+
+test "it only gives up after 32 tries to get a single refinement" with scenarios {
+  with_collector(() => {
+    run = collect_over(head, "", at => if at == 0 { least_capacity(at) } else { 20 })
+    expect run.limits() == [4096, 94, 47, 24, 12, 6, 3, 2] + List.filled(32, 1)
+    expect run.exit_code == 1 and run.stdout == ""
+  })
+}
+
+test "a link that comes back narrow on the last try still delivers the model" with scenarios {
+  with_collector(() => {
+    run = collect_over(head, "", at => if 1 <= at <= 31 { 0 } else { least_capacity(at) })
+    expect run.exit_code == 0 and run.stdout == collect("").stdout
+  })
+}
+
+test "the largest --batches gives the whole model" with scenarios {
+  with_collector(() => {
+    expect collect("--batches {1 << 56}").stdout == collect("").stdout
   })
 }

@@ -12,7 +12,7 @@ data Options is cli.Cli {
   model: Text?,  // the sculpture to download
   look: Text = "0,0,0",  // the point of interest, as X,Y,Z in micrometers
   batch_size: BatchLimit = 4096,  // the most refinements in one batch
-  batches: Size?,  // stop after this many batches, where 0 gives just the rough shape
+  batches: Size?,  // stop after this many full batches' worth, where 0 gives just the rough shape
   out: cli.File?,  // where to write, in place of standard output
 }
 

@@ -60,6 +60,8 @@ pub fn Progress.open(name: Str, summary: Summary, rough: Patch) -> Progress {
   Progress { summary, replica, last_batch: 0, missing_count: summary.patch_count - 1 }
 }
 
+pub fn Progress.refinement_count(self) -> Size { @replica.patch_count - 1 - @missing_count }
+
 pub fn Progress.is_next(self, batch: Batch) -> Bool {
   batch.number == @last_batch + 1
     and not batch.patches.is_empty()
