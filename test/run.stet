@@ -5,13 +5,13 @@ import net
 import random
 import settings
 import tasks
-import unix
 import server/listener { Connection }
 import /share/bitmap
 import /share/frame
 import /share/mesh { Point, max_triangles }
 import /share/replica { Replica }
 import /share/wire { Bookmark, Reply, Request, max_batch_size }
+import ./harness { with_server }
 
 fn main() {
   port = settings.port("PORT") else panic("PORT isn't set")
@@ -23,22 +23,6 @@ fn main() {
   with_server(port, 20_000, () => {
     _ = tasks.map_index(100, seed => download(port, "head", seed))
   })
-}
-
-fn with_server<E>(port: net.Port, triangles: Int, work: fn() fails E) {
-  program = Env.get("PROGRAM") else panic("PROGRAM isn't set")
-  command =
-    exec.any_program(program, ["--listen", "127.0.0.1:{port}", "--triangles", "{triangles}"])
-  :started(server) = exec.start(command, exec.Start { output: :pipe, error: :inherit })
-    else panic("the server didn't start")
-  if Exec.stream(server, :output)?.next() is none { panic("the server didn't start") }
-  work()
-
-  // On Windows, :term is a kill.
-  stopped = exec.stop(server, :term, 10s)
-  if stopped is not :exited(0) and Process.system() is not :windows {
-    panic("the server didn't stop cleanly")
-  }
 }
 
 // Looks somewhere else for each batch, and resumes on a new connection after every 40.
