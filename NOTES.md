@@ -1,12 +1,7 @@
 # Notes
 
 ## Open questions about the spec
-- **Who may download?** The spec names no accounts, so anyone who can reach the port may.
-- **What is "near"?** Here it's the straight distance from the point of interest to the point that a refinement adds. Whether that part faces the collector doesn't count.
-- **How many triangles are "far too many"?** Here each model has about 500,000, and the operator may ask for up to 4,000,000.
-- **Should a download outlive `collect` itself?** Here its progress is in memory. It resumes when a connection breaks, but a new run starts from the rough shape. It could keep its batches in a file.
-- **Does "checked" cover forgery?** Here it only covers damage. Whoever controls the server or the link can send any shape, with a digest to match. Ruling out the link would take TLS or signed batches.
-- **Will many collectors share an address, as behind a proxy?** While callers from one address keep the server's core busy, a new one from there may wait until they finish, and other addresses don't. With the listener's `queues_new_callers: false`, everyone would slow down alike.
+None.
 
 ## Rules that must always hold
 1. I'm never sent a refinement before those that it depends on, or one that I already hold.
