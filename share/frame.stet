@@ -5,6 +5,9 @@ import server/listener
 
 pub type Error = too_large | damaged
 
+// How much larger a frame is than its body.
+pub const overhead = 8
+
 pub spec fn frame_bytes(body: [u8]) -> List<u8> {
   big_endian_bytes(body.size, 4) + body + big_endian_bytes(crc.crc32_of(0, body), 4)
 }
@@ -38,6 +41,15 @@ pub fn read(edit connection: listener.Connection, max_size: Size) -> List<u8> {
   body = connection.read_exact(size)
   if read_number(edit connection) != crc.crc32(0, body) { fail Error.damaged }
   body
+}
+
+// Returns the body of the frame that the bytes start with, if it's whole and passes its check.
+pub fn first_in(bytes: [u8]) -> [u8]? {
+  claim if result is some(found) { bytes.starts_with(frame_bytes(found)) }
+
+  end = 4 + Int(try bytes.be32(0))
+  body = try bytes.slice(4, end)
+  if bytes.be32(end) == crc.crc32(0, body) { body } else { none }
 }
 
 fn read_number(edit connection: listener.Connection) -> u32 {

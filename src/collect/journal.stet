@@ -1,0 +1,50 @@
+// The bytes of a kept download: a signature, a frame with the reply that brought the rough shape,
+// and a frame for each batch. That has the edition and then the reply, since a batch doesn't say
+// which model it's from.
+import /share/frame
+import /share/mesh { Digest }
+import /share/patch { Patch }
+import /share/wire { Batch, Reply, Summary }
+import ./progress { Progress }
+
+pub const signature: [u8] = "kept sculpture 1\n".bytes
+
+// What a journal holds, up to any damage, and how many of its bytes that takes.
+pub data Contents { progress: Progress, size: Size }
+
+pub fn start_bytes(summary: Summary, rough: Patch) -> List<u8> {
+  signature + frame.wrap(Reply.rough(summary, rough).encode())
+}
+
+pub fn batch_bytes(edition: Digest, take batch: Batch) -> List<u8> {
+  frame.wrap(concat([edition, Reply.batch(batch).encode()]))
+}
+
+// Checks each batch as if the server had just sent it. Returns none if there's no sound rough
+// shape.
+pub fn replay(bytes: [u8]) -> Contents? {
+  var contents = try read_start(bytes)
+  while read_batch(bytes[contents.size..], contents.progress.summary.edition)
+      is some((batch, size)) {
+    // A rejected batch may have been taken in part, so the only way back is from the start.
+    contents.progress.add(batch) catch _ { return replay(bytes[..contents.size]) }
+    contents.size += size
+  }
+
+  contents
+}
+
+fn read_start(bytes: [u8]) -> Contents? {
+  body = try frame.first_in(try bytes.strip_prefix(signature))
+  :rough(summary, rough) = (Reply.decode(body) catch _ { return none }) else return none
+  progress = Progress.open(summary.name, summary, rough) catch _ { return none }
+  Contents { progress, size: signature.size + body.size + frame.overhead }
+}
+
+// Returns the batch that the bytes start with, and how many of them it takes.
+fn read_batch(bytes: [u8], edition: Digest) -> (Batch, Size)? {
+  body = try frame.first_in(bytes)
+  message = try body.strip_prefix(edition)
+  :batch(batch) = (Reply.decode(message) catch _ { return none }) else return none
+  (batch, body.size + frame.overhead)
+}

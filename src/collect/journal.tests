@@ -1,0 +1,73 @@
+import /share/samples { gem, gem_patches }
+import /share/wire { edition_of }
+
+const summary = Summary {
+  name: "gem",
+  point_count: 6,
+  triangle_count: 8,
+  patch_count: 3,
+  digest: gem().digest(),
+  edition: edition_of(gem_patches()),
+}
+
+fn saved_batch(patches: [Patch], number: u32) -> List<u8> {
+  batch = Batch { number, missing_count: 2 - number, patches: [patches[number]] }
+  batch_bytes(edition_of(patches), batch)
+}
+
+// The journal of the gem, after this many batches of one refinement.
+fn gem_journal(batch_count: Int) -> List<u8> {
+  var bytes = start_bytes(summary, gem_patches()[0])
+  for number in 1..=batch_count { bytes += saved_batch(gem_patches(), u32(number)) }
+  bytes
+}
+
+fn expect_batches(bytes: [u8], count: Int) {
+  contents = replay(bytes) else panic("the rough shape is sound")
+  expect contents.size == gem_journal(count).size and contents.progress.last_batch == count
+  expect contents.progress.summary == summary and contents.progress.refinement_count() == count
+  expect contents.progress.checked_mesh().points.size == 4 + count
+}
+
+test "a journal reads back" {
+  for count in 0..=2 { expect_batches(gem_journal(count), count) }
+  expect replay(gem_journal(2)) is some(contents) and contents.progress.checked_mesh() == gem()
+}
+
+test "wherever a journal is cut, wiped or has a bit flipped, just the batches before that are used" {
+  whole = gem_journal(2)
+  for at in 0..whole.size {
+    var copies: List<List<u8>> = [copy whole[..at], whole[..at] + List.filled(whole.size, u8(0))]
+    for bit in 0..8 {
+      var flipped = copy whole
+      flipped[at] ^= 1 << bit
+      copies.push(flipped)
+    }
+
+    for damaged in copies {
+      if at < gem_journal(0).size {
+        expect replay(damaged) is none
+      } else {
+        expect_batches(damaged, if at < gem_journal(1).size { 0 } else { 1 })
+      }
+    }
+  }
+}
+
+test "another edition's batch isn't used, even if it would fit" {
+  var moved = gem_patches()
+  moved[1].vertices[0].point.x += 1
+  expect_batches(gem_journal(0) + saved_batch(moved, 1), 0)
+}
+
+test "nothing is used from a batch that's repeated, out of turn or partly wrong, or after it" {
+  [_, first, second] = gem_patches() else panic("the gem has three patches")
+  batch = each(
+    Batch { number: 0, missing_count: 1, patches: [first] },
+    Batch { number: 2, missing_count: 0, patches: [second] },
+    Batch { number: 1, missing_count: 1, patches: [second] },
+    Batch { number: 1, missing_count: 0, patches: [first, first] },
+  )
+  bad = batch_bytes(summary.edition, batch)
+  expect_batches(gem_journal(0) + bad + saved_batch(gem_patches(), 1), 0)
+}
