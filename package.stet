@@ -6,4 +6,4 @@ limits src/main.stet
 
 limits src/collect/main.stet
   may connect to $--server
-  may edit $--out
+  may edit $--out, $--keep

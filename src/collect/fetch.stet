@@ -6,8 +6,9 @@ import settings { Peer }
 import server/listener { Connection }
 import /share/frame
 import /share/mesh { Mesh, Point, has_sound_triangles, max_triangles }
-import /share/wire { BatchLimit, Reply, Request, Summary, request_bytes }
+import /share/wire { BatchLimit, Refusal, Reply, Request, Summary, request_bytes }
 import /src/sculpture { Sculpture, is_part_of }
+import ./kept_file { KeptFile }
 import ./progress { Progress, is_about, is_bookmark_of, unexpected_reply }
 
 const max_reply_size = 4 << 20
@@ -22,8 +23,12 @@ pub data Order { name: Text, focus: Point, limit: BatchLimit, batch_count: Size?
 
 // How many refinements to end up with, if the model has that many. `batch_count` stands for full
 // batches, however small the link makes them.
-fn Order.goal(self) -> Size {
-  if @batch_count is some(count) and count < max_triangles { count * @limit } else { max_triangles }
+fn Order.goal(self, held_count: Size) -> Size {
+  if @batch_count is some(count) and count < max_triangles {
+    held_count + count * @limit
+  } else {
+    max_triangles
+  }
 }
 
 // A failure that a new connection may cure.
@@ -33,6 +38,13 @@ Broken is Shown {
   fn text(self) -> LogLine { @cause }
 }
 
+// A refusal that trying again wouldn't change.
+type Refused { refusal: Refusal }
+
+Refused is Shown {
+  fn text(self) -> LogLine { "the server said {@refusal}" }
+}
+
 pub fn list(server: Peer) -> List<Summary> {
   socket = connect(server)
   var connection = listener.wrap_outgoing(socket.id(), 30s)
@@ -40,8 +52,22 @@ pub fn list(server: Peer) -> List<Summary> {
   summaries
 }
 
+// Carries on from what the file holds, and adds to it.
+pub fn download_and_keep(server: Peer, order: Order, path: Path) -> Mesh {
+  (opened, start) = KeptFile.open(path, order.name)
+  if order.batch_count == 0 and start is some(held) { return held.checked_mesh() }
+  download(server, order, start, opened) catch Refused { refusal: :other_edition } {
+    fail error.other("the server said other_edition: {path} holds another edition of the model")
+  }
+}
+
 // Resumes whenever the connection breaks, until too many tries in a row have brought nothing.
-pub fn download(server: Peer, order: Order) -> Mesh {
+pub fn download(
+  server: Peer,
+  order: Order,
+  take progress: Progress? = none,
+  take kept: KeptFile? = none,
+) -> Mesh {
   // Whatever the server sends, each triangle refers to three distinct points.
   claim if succeeds { has_sound_triangles(result) }
 
@@ -61,7 +87,8 @@ pub fn download(server: Peer, order: Order) -> Mesh {
     }
   }
 
-  var progress: Progress? = none, retries = allow_tries(tries_to_open)
+  goal = order.goal(progress?.refinement_count() else 0)
+  var retries = allow_tries(if progress is none { tries_to_open } else { tries_to_resume })
   var pace: BatchLimit = order.limit  // how many refinements to ask for at a time
   loop {
     invariant pace <= order.limit
@@ -77,8 +104,10 @@ pub fn download(server: Peer, order: Order) -> Mesh {
     return download_on_one_connection(
       server,
       order,
+      goal,
       edit pace,
       edit progress,
+      edit kept,
     ) catch Broken(broken) {
       // A try isn't counted if it brought some detail, or if the next will ask for less.
       if progress?.last_batch != batch_before {
@@ -103,8 +132,10 @@ spec fn has_only_heard_of(sculpture: Sculpture) -> Bool {
 fn download_on_one_connection(
   server: Peer,
   order: Order,
+  goal: Size,
   edit pace: BatchLimit,
   edit saved: Progress?,
+  edit kept: KeptFile?,
 ) -> Mesh {
   require pace <= order.limit
   claim pace <= order.limit
@@ -144,12 +175,15 @@ fn download_on_one_connection(
   if saved is some(earlier) {
     reply = ask(edit connection, :resume(earlier.bookmark()))
     if reply != :resumed(u32(earlier.missing_count)) { fail unexpected_reply() }
+
+    // This waits for the server's answer, since a file with another edition has to stay as it is.
+    if kept is some(file) { file.cut_damage() }
   } else {
-    saved = open(edit connection, order.name)
+    saved = open(edit connection, order.name, edit kept)
   }
 
   edit progress = saved else panic("the model is open")
-  while progress.missing_count > 0 and progress.refinement_count() < order.goal() {
+  while progress.missing_count > 0 and progress.refinement_count() < goal {
     invariant pace <= order.limit
     invariant Progress.add never failed
     invariant if old saved is some(earlier) {
@@ -163,7 +197,7 @@ fn download_on_one_connection(
       }
     }
 
-    limit = min(pace, order.goal() - progress.refinement_count())
+    limit = min(pace, goal - progress.refinement_count())
     reply = ask(edit connection, :next(order.focus, limit)) catch Broken(broken) {
       pace = min(limit, progress.missing_count).ceil_div(2)
       fail broken
@@ -171,15 +205,19 @@ fn download_on_one_connection(
 
     :batch(batch) = reply else fail unexpected_reply()
     progress.add(batch)
+    if edit kept is some(file) { file.add(progress.summary.edition, batch) }
     pace = min(2 * pace, order.limit)
   }
 
+  if kept is some(file) { file.sync() }  // Some disks only report a failed write now.
   progress.checked_mesh()
 }
 
-fn open(edit connection: Connection, name: Str) -> Progress {
+fn open(edit connection: Connection, name: Str, edit kept: KeptFile?) -> Progress {
   :rough(summary, patch) = ask(edit connection, :open(name)) else fail unexpected_reply()
-  Progress.open(name, summary, patch)
+  progress = Progress.open(name, summary, patch)
+  if edit kept is some(file) { file.begin(summary, patch) }
+  progress
 }
 
 fn connect(server: Peer) -> net.Conn {
@@ -213,7 +251,7 @@ fn ask(edit connection: Connection, request: Request) -> Reply {
         fail Broken { cause: "the server said {refusal}" }
       }
 
-      fail error.other("the server said {refusal}")
+      fail Refused { refusal }
     }
     reply => reply
   }

@@ -14,6 +14,7 @@ data Options is cli.Cli {
   batch_size: BatchLimit = 4096,  // the most refinements in one batch
   batches: Size?,  // stop after this many full batches' worth, where 0 gives just the rough shape
   out: cli.File?,  // where to write, in place of standard output
+  keep: cli.File?,  // save the download here as it comes, and carry on from what's there
 }
 
 pub fn main() {
@@ -24,9 +25,34 @@ pub fn main() {
   focus = parse_point(options.look)
     else fail cli.invalid("collect", "--look takes X,Y,Z, each within 500000000 of 0")
   out = options.out?.path()
+  keep = options.keep?.path()
+  if keep is some(path) {
+    if options.model is none { fail cli.invalid("collect", "--keep needs --model") }
+    if out is some(other) and is_one_file(path, other) {
+      fail cli.invalid("collect", "--keep and --out name the same file")
+    }
+  }
+
   name = options.model else return save_catalog(fetch.list(options.server), out)
   order = Order { name, focus, limit: options.batch_size, batch_count: options.batches }
-  save_mesh(fetch.download(options.server, order), out)
+  mesh = if keep is some(path) {
+    fetch.download_and_keep(options.server, order, path)
+  } else {
+    fetch.download(options.server, order)
+  }
+
+  save_mesh(mesh, out)
+}
+
+// Two spellings can only be compared once the file exists, so this creates a missing `keep`, as the
+// download is about to. It takes that back if they're the same.
+fn is_one_file(keep: Path, out: Path) -> Bool {
+  if keep.display() == out.display() or io.is_same_file(keep, out) { return true }
+  is_new = not io.exists(keep)
+  _ = io.open_to_write(keep, durable: false)
+  is_same = io.is_same_file(keep, out)
+  if is_same and is_new { io.remove(keep) }
+  is_same
 }
 
 fn parse_point(text: Str) -> Point? {

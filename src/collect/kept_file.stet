@@ -1,0 +1,65 @@
+// The file that --keep names, which holds a journal.
+import error
+import io
+import /share/mesh { Digest }
+import /share/patch { Patch }
+import /share/wire { Batch, Summary }
+import ./journal { signature }
+import ./progress { Progress }
+
+// It's locked against other runs until it's dropped. Anything after `sound_size` is damage.
+pub type KeptFile { file: io.File, sound_size: Size }
+
+// Also returns what the file holds of this model. It changes no byte of the file.
+pub fn KeptFile.open(path: Path, name: Str) -> (KeptFile, Progress?) {
+  file = io.open_to_write(path)
+  file.lock(wait: 0s) catch io.Error { reason: :busy, .. } {
+    fail error.other("{path} is in use by another run")
+  }
+
+  opening = file.read_exact(0, min(file.size(), signature.size)) else fail file.error(:changed)
+  if unbegun_signature.starts_with(opening) { return (KeptFile { file, sound_size: 0 }, none) }
+  if opening != signature { fail unrecognized(path) }  // It may be too large to read.
+
+  bytes = file.read_all()
+  contents = journal.replay(bytes) else fail unrecognized(path)
+  held_name = contents.progress.summary.name
+  if held_name != name { fail error.other("{path} holds another model, {held_name}") }
+  if contents.size < bytes.size {
+    count = contents.progress.last_batch
+    Log.line("{path} is cut short or damaged after batch {count}, so the rest of it isn't used")
+  }
+
+  (KeptFile { file, sound_size: contents.size }, take contents.progress)
+}
+
+fn unrecognized(path: Path) -> error.Error {
+  error.other("{path} can't be recognized as a kept download")
+}
+
+// The first byte is written last. So a run that's killed while it saves the rough shape leaves at
+// most this signature, and the next one can tell that from damage.
+const unbegun_signature: List<u8> = [0] + signature[1..]
+
+pub fn KeptFile.begin(edit self, summary: Summary, rough: Patch) {
+  bytes = journal.start_bytes(summary, rough)
+  @file.resize(0)
+  @file.write_at(1, bytes[1..])
+  @file.write_at(0, bytes[..1])
+  @sound_size = bytes.size
+  @sync()
+}
+
+pub fn KeptFile.cut_damage(self) {
+  if @file.size() > @sound_size { @file.resize(@sound_size) }
+}
+
+// The batch then survives a kill. It isn't synced, which would be slow for small ones, and what a
+// power cut loses can be fetched again.
+pub fn KeptFile.add(edit self, edition: Digest, take batch: Batch) {
+  bytes = journal.batch_bytes(edition, batch)
+  @file.write_at(@sound_size, bytes)
+  @sound_size += bytes.size
+}
+
+pub fn KeptFile.sync(self) { @file.sync() }

@@ -1,0 +1,128 @@
+// These tests run the collector with --keep, many times on one disk.
+import server/scenarios { read_file_bytes, run_command, write_file }
+import /share/bitmap
+import /share/mesh { Point }
+import /src/gallery { Exhibit }
+import ./link { Run, collect, collect_over, head, sound, with_collector }
+
+fn kept_bytes() -> List<u8> { read_file_bytes("k") else panic("k exists") }
+
+// How many refinements a run said that it held.
+fn held_at_start(run: Run) -> Int {
+  :resume(bookmark) = run.requests[0] else panic("it resumed")
+  bitmap.decode(bookmark.held).count() - 1
+}
+
+// Returns the run that finished the download.
+fn expect_to_finish() -> Run {
+  run = collect("--keep k")
+  expect run.exit_code == 0 and run.stdout == collect("").stdout
+  expect collect("--keep k --batches 0")
+    == Run { exit_code: 0, stdout: run.stdout, stderr: "", requests: [] }
+  run
+}
+
+type Few = Int where 1 <= it <= 20
+data Sitting { focus: Point, batch_size: Few, batches: Few, is_link_sound: Bool }
+
+test "any runs add just their own batches, and end with the original" (sittings: [Sitting; 3])
+    with scenarios {
+  with_collector(() => {
+    var held = 0
+    for Sitting { focus, batch_size, batches, is_link_sound } in sittings {
+      look = "--look {focus.x},{focus.y},{focus.z}"
+      arguments = "--keep k {look} --batch-size {batch_size} --batches {batches}"
+      run = collect_over(head, arguments, at => if is_link_sound or held + at == 0 {
+        sound
+      } else {
+        500
+      })
+
+      if held > 0 { expect held_at_start(run) == held }
+      held = min(held + batches * batch_size, 188)
+      expect run.exit_code == 0 and run.point_count() == 300 + held
+      expect collect("--keep k --batches 0")
+        == Run { exit_code: 0, stdout: run.stdout, stderr: "", requests: [] }
+    }
+
+    expect held_at_start(expect_to_finish()) == held
+  })
+}
+
+test "a missing or empty file starts a new download" with scenarios {
+  with_collector(() => {
+    if each(true, false) { write_file("k", "") }
+    expect collect("--keep k --batches 0") == collect("--batches 0")
+    expect held_at_start(expect_to_finish()) == 0
+  })
+}
+
+test "--keep needs a model, and a file other than --out" with scenarios {
+  with_collector(() => {
+    if each(true, false) { _ = collect("--keep k --batches 0") }
+    before = read_file_bytes("k")
+    for arguments in ["", "--model head --out k", "--model head --out ./k"] {
+      expect run_command("--server 127.0.0.1:9000 --keep k {arguments}").exit_code == 2
+      expect read_file_bytes("k") == before
+    }
+  })
+}
+
+type Damage = cut | flipped | extended
+
+fn damage_end(damage: Damage) {
+  var bytes = kept_bytes()
+  match damage {
+    :cut => bytes.truncate(bytes.size - 20)
+    :flipped => bytes[bytes.size - 20] ^= 1
+    :extended => bytes.grow_by(20_000, 0)
+  }
+
+  write_file("k", bytes)
+}
+
+test "damage is reported, and what it spoiled is fetched again" with scenarios {
+  with_collector(() => {
+    batch_size = each(10, 70)  // Three of the larger ones finish the download.
+    _ = collect("--keep k --batch-size {batch_size} --batches 3")
+    damage = each(Damage.all)
+    damage_end(damage)
+
+    whole_batches = if damage is :extended { 3 } else { 2 }
+    run = collect("--keep k --batches 0")
+    expect run.exit_code == 0 and run.stderr.contains("damaged after batch {whole_batches}")
+    expect run.stdout == collect("--batch-size {batch_size} --batches {whole_batches}").stdout
+    expect held_at_start(expect_to_finish()) == min(whole_batches * batch_size, 188)
+  })
+}
+
+fn expect_refusal(exhibit: Exhibit, arguments: Str, complaint: Str) {
+  before = kept_bytes()
+  run = collect_over(exhibit, "--keep k --out model.obj {arguments}", _ => sound)
+  expect run.exit_code == 1 and run.stderr.contains(complaint)
+  expect kept_bytes() == before and read_file_bytes("model.obj") is none
+}
+
+const urchin = Exhibit(:urchin, 1_000)  // It has the same sizes as the head.
+const finer_head = Exhibit(:head, 1_200)
+
+test "a file with another model or edition is left as it was, even if it's damaged" with scenarios {
+  with_collector(() => {
+    _ = collect("--keep k --batch-size {each(10, 70)} --batches 3")
+    if each(true, false) { damage_end(:cut) }
+    expect_refusal(urchin, "", "holds another model")
+    expect_refusal(urchin, "--batches 0", "holds another model")
+    expect_refusal(finer_head, "", "holds another edition")
+  })
+}
+
+test "a file that has no sound rough shape is left as it was" with scenarios {
+  with_collector(() => {
+    obj = collect("--keep k --batches 0").stdout
+    damage_end(each(Damage.cut, Damage.flipped))
+    for bytes in [kept_bytes(), copy obj.bytes, ['k'], List.filled(100, u8(0))] {
+      write_file("k", bytes)
+      expect_refusal(head, "", "can't be recognized")
+    }
+  })
+}
