@@ -406,3 +406,35 @@ test "the list of models goes where --out says" with scenarios {
     expect host("desk").read_file("models.txt") == collect("").stdout
   })
 }
+
+// A power cut could leave anything of a rough shape that hasn't been synced, so that's left to the
+// next test.
+test "whenever a run with --keep is killed or its disk fails, the next gets the original"
+    with scenarios {
+  with_server_and_collector(() => {
+    _ = simulate(except: [:power_loss], () => collect("--model head --keep k --batch-size 80"))
+    expect collect("--model head --keep k --look 9,9,9").stdout == obj_of(original(:head))
+  })
+}
+
+test "once the rough shape is kept, a power cut can't spoil the file" with scenarios {
+  with_server_and_collector(() => {
+    _ = collect("--model head --keep k --batch-size 10 --batches 1")
+    _ = simulate(() => collect("--model head --keep k --batch-size 80"))
+    expect collect("--model head --keep k --batches 0").stdout.count("v ") is 310 | 390 | 470 | 488
+    expect collect("--model head --keep k --look 9,9,9").stdout == obj_of(original(:head))
+  })
+}
+
+test "of runs that start together on one file, each adds its batch or is refused" with scenarios {
+  with_server_and_collector(() => {
+    runs = simulate(only: [], () => tasks.map_index(3, i => {
+      collect("--model head --keep k --batch-size 10 --batches 1 --look {i}00000,0,0")
+    }))
+
+    added = runs.count(run => run.exit_code == 0)
+    expect added > 0 and runs.count(run => run.stderr.contains("in use")) == 3 - added
+    shape = collect("--model head --keep k --batches 0")
+    expect shape.stdout.count("v ") == 300 + 10 * added and shape.stderr == ""
+  })
+}

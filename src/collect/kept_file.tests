@@ -1,9 +1,11 @@
 // These tests run the collector with --keep, many times on one disk.
-import server/scenarios { read_file_bytes, run_command, write_file }
+import server/scenarios { HostProcess, close, main_host, read_file_bytes, run_command, write_file }
 import /share/bitmap
 import /share/mesh { Point }
 import /src/gallery { Exhibit }
-import ./link { Run, collect, collect_over, head, sound, with_collector }
+import ./link {
+  Run, collect, collect_over, head, serve_connection, sound, start_collector, with_collector,
+}
 
 fn kept_bytes() -> List<u8> { read_file_bytes("k") else panic("k exists") }
 
@@ -124,5 +126,47 @@ test "a file that has no sound rough shape is left as it was" with scenarios {
       write_file("k", bytes)
       expect_refusal(head, "", "can't be recognized")
     }
+  })
+}
+
+// Leaves a run waiting for the end of a batch, and returns how many refinements came before that.
+fn start_and_stall() -> (HostProcess, Int) {
+  collector = start_collector(head, "--keep k --batch-size 10")
+  requests = serve_connection(head, 9_000)
+  expect requests.size > 3
+  (collector, 10 * (requests.size - 2))
+}
+
+test "a run that's killed or gives up loses no batch that came whole" with scenarios {
+  with_collector(() => {
+    (collector, held) = start_and_stall()
+    is_killed = each(true, false)
+    if is_killed { collector.signal(:kill) } else { close("gallery") }
+    expect collector.wait_for_exit(10m) == if is_killed { 137 } else { 1 }
+    expect held_at_start(expect_to_finish()) == held
+  })
+}
+
+test "a file that another run is using is left as it was" with scenarios {
+  with_collector(() => {
+    _ = start_and_stall()
+    before = kept_bytes()
+    for arguments in ["", "--batches 0"] {
+      run = run_command("--server 127.0.0.1:9000 --model head --keep k {arguments}")
+      expect run.exit_code == 1 and run.stderr.contains("in use by another run")
+      expect run.stdout == "" and kept_bytes() == before
+    }
+  })
+}
+
+test "a full disk ends the run, and the next one carries on" with scenarios {
+  with_collector(() => {
+    room = each(0, 5, 3_000, 9_000)
+    main_host().edit_disk(disk => { disk.free_bytes = room })
+    run = collect("--keep k --batch-size 10")
+    expect run.exit_code == 1 and run.stdout == "" and not run.stderr.contains("trying again")
+
+    main_host().edit_disk(disk => { disk.free_bytes = 1 << 20 })
+    _ = expect_to_finish()
   })
 }
