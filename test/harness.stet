@@ -82,8 +82,15 @@ pub fn collect_over(
   (run, traffic)
 }
 
-// Passes on one connection's messages, until the client hangs up or the capacity is used up.
-pub fn relay(client: net.Conn, port: net.Port, edit traffic: Traffic, capacity: Int) {
+// Passes on one connection's messages, until the client hangs up or the capacity is used up, or
+// until the request that's number `last_request` from 1, which gets no answer.
+pub fn relay(
+  client: net.Conn,
+  port: net.Port,
+  edit traffic: Traffic,
+  capacity: Int,
+  last_request: Int? = none,
+) {
   socket = net.connect("127.0.0.1", port)
   var near = listener.wrap_outgoing(client.id(), 60s)
   var far = listener.wrap_outgoing(socket.id(), 60s)
@@ -91,6 +98,7 @@ pub fn relay(client: net.Conn, port: net.Port, edit traffic: Traffic, capacity: 
   while room > 0 {
     request = frame.read(edit near, 1 << 20) catch listener.EndReason(_) { return }
     traffic.requests.push(Request.decode(request))
+    if traffic.requests.size == last_request { return }
     far.send(frame.wrap(request))
     reply = frame.read(edit far, 1 << 20)
     traffic.replies.push(Reply.decode(reply))

@@ -11,13 +11,15 @@ import /share/frame
 import /share/mesh { Point, max_triangles }
 import /share/replica { Replica }
 import /share/wire { Bookmark, Reply, Request, max_batch_size }
-import ./harness { with_server }
+import ./harness { collect, collect_command, with_server }
 
 fn main() {
   port = settings.port("PORT") else panic("PORT isn't set")
   with_server(port, max_triangles, () => {
     download(port, "knot", 0)  // It has the most patches, and so the largest bookmarks.
-    for name in ["head", "urchin"] { check_collector(port, name) }
+    check_collector(port, "--model head")
+    _ = collect(port, "--model urchin --keep kept --batches 200").model()
+    check_collector(port, "--model urchin --keep kept")
   })
 
   with_server(port, 20_000, () => {
@@ -80,12 +82,11 @@ fn ask(edit connection: Connection, request: Request) -> Reply {
   Reply.decode(frame.read(edit connection, 1 << 20))
 }
 
-fn check_collector(port: net.Port, name: Str) {
-  programs = Env.get("BIN") else panic("BIN isn't set")
-  arguments: List<Text> = ["--server", "127.0.0.1:{port}", "--model", name, "--out", "model.obj"]
-  :started(collector) = exec.start(exec.any_program("{programs}/collect", arguments), exec.Start {
-    error: :inherit,
-  }) else panic("the collector didn't start")
+fn check_collector(port: net.Port, arguments: Str) {
+  :started(collector) = exec.start(
+    collect_command(port, "{arguments} --out model.obj"),
+    exec.Start { error: :inherit },
+  ) else panic("the collector didn't start")
 
   if Exec.wait(collector) is not :exited(0) { panic("the collector failed") }
   if io.read_text("model.obj").count("f ") != 3_995_148 { panic("the model isn't whole") }
