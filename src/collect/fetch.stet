@@ -8,6 +8,7 @@ import /share/frame
 import /share/mesh { Mesh, Point, has_sound_triangles, max_triangles }
 import /share/wire { BatchLimit, Refusal, Reply, Request, Summary, request_bytes }
 import /src/sculpture { Sculpture, is_part_of }
+import ./journal { has_only_read }
 import ./kept_file { KeptFile }
 import ./progress { Progress, is_about, is_bookmark_of, unexpected_reply }
 
@@ -54,6 +55,18 @@ pub fn list(server: Peer) -> List<Summary> {
 
 // Carries on from what the file holds, and adds to it.
 pub fn download_and_keep(server: Peer, order: Order, path: Path) -> Mesh {
+  claim if succeeds { has_sound_triangles(result) }
+
+  // If the file's sound detail and all that came were one sculpture's, it ends with the original.
+  claim every sculpture: Sculpture {
+    if succeeds
+        and order.batch_count is none
+        and has_only_read(sculpture)
+        and has_only_heard_of(sculpture) {
+      result == sculpture.original
+    }
+  }
+
   (opened, start) = KeptFile.open(path, order.name)
   if order.batch_count == 0 and start is some(held) { return held.checked_mesh() }
   download(server, order, start, opened) catch Refused { refusal: :other_edition } {
@@ -65,14 +78,14 @@ pub fn download_and_keep(server: Peer, order: Order, path: Path) -> Mesh {
 pub fn download(
   server: Peer,
   order: Order,
-  take progress: Progress? = none,
+  take start: Progress? = none,
   take kept: KeptFile? = none,
 ) -> Mesh {
   // Whatever the server sends, each triangle refers to three distinct points.
   claim if succeeds { has_sound_triangles(result) }
 
   // It never starts again once it has the rough shape, and it returns what it holds at the end.
-  claim before Progress.open(_, _, _) { not Progress.open returned _ }
+  claim before Progress.open(_, _, _) { old start is none and not Progress.open returned _ }
   claim if succeeds {
     last download_on_one_connection returned mesh and mesh == result
   }
@@ -80,22 +93,23 @@ pub fn download(
   // Once a batch has been rejected, there's no mesh.
   claim if succeeds { Progress.add never failed }
 
-  // If all the detail that came was one sculpture's, a whole download is that sculpture's original.
+  // If all the detail was one sculpture's, a whole download is that sculpture's original.
   claim every sculpture: Sculpture {
-    if succeeds and order.batch_count is none and has_only_heard_of(sculpture) {
+    if succeeds and order.batch_count is none and is_all_from(sculpture, old start) {
       result == sculpture.original
     }
   }
 
+  var progress = start
   goal = order.goal(progress?.refinement_count() else 0)
   var retries = allow_tries(if progress is none { tries_to_open } else { tries_to_resume })
   var pace: BatchLimit = order.limit  // how many refinements to ask for at a time
   loop {
     invariant pace <= order.limit
     invariant Progress.add never failed
-    invariant if Progress.open returned _ { progress is not none }
+    invariant if old start is not none or Progress.open returned _ { progress is not none }
     invariant every sculpture: Sculpture {
-      if has_only_heard_of(sculpture) and progress is some(so_far) {
+      if is_all_from(sculpture, old start) and progress is some(so_far) {
         is_part_of(so_far.replica, sculpture)
       }
     }
@@ -127,6 +141,11 @@ fn allow_tries(count: Int) -> Backoff { Backoff.new(count, 250ms, 10s) }
 // Each rough shape and batch that has come so far was this sculpture's.
 spec fn has_only_heard_of(sculpture: Sculpture) -> Bool {
   every ask(_, _) returned reply { is_about(reply, sculpture) }
+}
+
+// So was any detail that it started with.
+spec fn is_all_from(sculpture: Sculpture, start: Progress?) -> Bool {
+  has_only_heard_of(sculpture) and if start is some(held) { is_part_of(held.replica, sculpture) }
 }
 
 fn download_on_one_connection(
@@ -163,12 +182,24 @@ fn download_on_one_connection(
 
   claim if succeeds or fails Broken { Progress.add never failed }
   claim every sculpture: Sculpture {
-    if has_only_heard_of(sculpture)
-        and (if old saved is some(earlier) { is_part_of(earlier.replica, sculpture) }) {
+    if is_all_from(sculpture, old saved) {
       (if saved is some(later) { is_part_of(later.replica, sculpture) })
-        and if succeeds and order.batch_count is none { result == sculpture.original }
+        and if succeeds and goal >= max_triangles { result == sculpture.original }
     }
   }
+
+  // A batch is only kept once it has been checked, and that's before the next is asked for.
+  claim before KeptFile.add(_, _, batch) {
+    last Progress.add(_, checked) returned _ and checked == batch
+  }
+
+  claim before ask(_, _) {
+    old kept is none or KeptFile.add.calls.size == Progress.add.calls.size
+  }
+
+  // It never carries on without the file, or after a failed save.
+  claim (kept is none) == (old kept is none)
+  claim if succeeds or fails Broken { KeptFile.add never failed }
 
   socket = connect(server)
   var connection = listener.wrap_outgoing(socket.id(), 30s)
@@ -179,22 +210,23 @@ fn download_on_one_connection(
     // This waits for the server's answer, since a file with another edition has to stay as it is.
     if kept is some(file) { file.cut_damage() }
   } else {
-    saved = open(edit connection, order.name, edit kept)
+    :rough(summary, patch) = ask(edit connection, :open(order.name)) else fail unexpected_reply()
+    saved = Progress.open(order.name, summary, patch)
+    if edit kept is some(file) { file.begin(summary, patch) }
   }
 
   edit progress = saved else panic("the model is open")
   while progress.missing_count > 0 and progress.refinement_count() < goal {
     invariant pace <= order.limit
     invariant Progress.add never failed
+    invariant (kept is none) == (old kept is none) and KeptFile.add never failed
+    invariant kept is none or KeptFile.add.calls.size == Progress.add.calls.size
     invariant if old saved is some(earlier) {
       progress.summary == earlier.summary and progress.replica.held.has_all(earlier.replica.held)
     }
 
     invariant every sculpture: Sculpture {
-      if has_only_heard_of(sculpture)
-          and (if old saved is some(earlier) { is_part_of(earlier.replica, sculpture) }) {
-        is_part_of(progress.replica, sculpture)
-      }
+      if is_all_from(sculpture, old saved) { is_part_of(progress.replica, sculpture) }
     }
 
     limit = min(pace, goal - progress.refinement_count())
@@ -211,13 +243,6 @@ fn download_on_one_connection(
 
   if kept is some(file) { file.sync() }  // Some disks only report a failed write now.
   progress.checked_mesh()
-}
-
-fn open(edit connection: Connection, name: Str, edit kept: KeptFile?) -> Progress {
-  :rough(summary, patch) = ask(edit connection, :open(name)) else fail unexpected_reply()
-  progress = Progress.open(name, summary, patch)
-  if edit kept is some(file) { file.begin(summary, patch) }
-  progress
 }
 
 fn connect(server: Peer) -> net.Conn {

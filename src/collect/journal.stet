@@ -5,7 +5,8 @@ import /share/frame
 import /share/mesh { Digest }
 import /share/patch { Patch }
 import /share/wire { Batch, Reply, Summary }
-import ./progress { Progress }
+import /src/sculpture { Sculpture, is_part_of }
+import ./progress { Progress, is_about }
 
 pub const signature: [u8] = "kept sculpture 1\n".bytes
 
@@ -20,12 +21,34 @@ pub fn batch_bytes(edition: Digest, take batch: Batch) -> List<u8> {
   frame.wrap(concat([edition, Reply.batch(batch).encode()]))
 }
 
+// Each rough shape and batch that has been read so far was this sculpture's.
+pub spec fn has_only_read(sculpture: Sculpture) -> Bool {
+  every Reply.decode(_) returned reply { is_about(reply, sculpture) }
+}
+
 // Checks each batch as if the server had just sent it. Returns none if there's no sound rough
 // shape.
 pub fn replay(bytes: [u8]) -> Contents? {
+  claim every sculpture: Sculpture {
+    if has_only_read(sculpture) and result is some(found) {
+      is_part_of(found.progress.replica, sculpture)
+    }
+  }
+
+  // It only takes a batch that was saved with the rough shape's edition.
+  claim before Progress.add(progress, added) {
+    last read_batch(_, edition) returned some(found)
+      and found.0 == added
+      and edition == progress.summary.edition
+  }
+
   var contents = try read_start(bytes)
   while read_batch(bytes[contents.size..], contents.progress.summary.edition)
       is some((batch, size)) {
+    invariant every sculpture: Sculpture {
+      if has_only_read(sculpture) { is_part_of(contents.progress.replica, sculpture) }
+    }
+
     // A rejected batch may have been taken in part, so the only way back is from the start.
     contents.progress.add(batch) catch _ { return replay(bytes[..contents.size]) }
     contents.size += size
@@ -35,6 +58,8 @@ pub fn replay(bytes: [u8]) -> Contents? {
 }
 
 fn read_start(bytes: [u8]) -> Contents? {
+  claim before Reply.decode(saved) { bytes.starts_with(signature + frame.frame_bytes(saved)) }
+
   body = try frame.first_in(try bytes.strip_prefix(signature))
   :rough(summary, rough) = (Reply.decode(body) catch _ { return none }) else return none
   progress = Progress.open(summary.name, summary, rough) catch _ { return none }
@@ -43,6 +68,11 @@ fn read_start(bytes: [u8]) -> Contents? {
 
 // Returns the batch that the bytes start with, and how many of them it takes.
 fn read_batch(bytes: [u8], edition: Digest) -> (Batch, Size)? {
+  claim before Reply.decode(saved) { bytes.starts_with(frame.frame_bytes(edition[..] + saved)) }
+  claim if result is some(found) {
+    last Reply.decode returned :batch(saved) and saved == found.0
+  }
+
   body = try frame.first_in(bytes)
   message = try body.strip_prefix(edition)
   :batch(batch) = (Reply.decode(message) catch _ { return none }) else return none

@@ -4,14 +4,21 @@ import io
 import /share/mesh { Digest }
 import /share/patch { Patch }
 import /share/wire { Batch, Summary }
-import ./journal { signature }
+import /src/sculpture { Sculpture, is_part_of }
+import ./journal { has_only_read, signature }
 import ./progress { Progress }
 
 // It's locked against other runs until it's dropped. Anything after `sound_size` is damage.
 pub type KeptFile { file: io.File, sound_size: Size }
 
-// Also returns what the file holds of this model. It changes no byte of the file.
+// Also returns what the file holds of this model.
 pub fn KeptFile.open(path: Path, name: Str) -> (KeptFile, Progress?) {
+  claim if succeeds and result.1 is some(held) {
+    held.summary.name == name and every sculpture: Sculpture {
+      if has_only_read(sculpture) { is_part_of(held.replica, sculpture) }
+    }
+  }
+
   file = io.open_to_write(path)
   file.lock(wait: 0s) catch io.Error { reason: :busy, .. } {
     fail error.other("{path} is in use by another run")
