@@ -25,3 +25,4 @@ None.
 - A run that starts from a kept shape has 32 tries, and not eight.
 - A kept file has to be writable, even for `--batches 0`. A run that never gets a rough shape leaves it empty.
 - `--keep` and `--out` are the same path if they lead to one file, however they're spelled.
+- If a finished kept download doesn't match its digest, every run on that file exits with 1 until it's removed, since no batch can be blamed.
