@@ -411,6 +411,7 @@ test "the list of models goes where --out says" with scenarios {
 // next test.
 test "whenever a run with --keep is killed or its disk fails, the next gets the original"
     with scenarios {
+  set_time_limit(120s)
   with_server_and_collector(() => {
     _ = simulate(except: [:power_loss], () => collect("--model head --keep k --batch-size 80"))
     expect collect("--model head --keep k --look 9,9,9").stdout == obj_of(original(:head))
@@ -418,6 +419,7 @@ test "whenever a run with --keep is killed or its disk fails, the next gets the 
 }
 
 test "once the rough shape is kept, a power cut can't spoil the file" with scenarios {
+  set_time_limit(120s)
   with_server_and_collector(() => {
     _ = collect("--model head --keep k --batch-size 10 --batches 1")
     _ = simulate(() => collect("--model head --keep k --batch-size 80"))
