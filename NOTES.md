@@ -7,12 +7,15 @@ None.
 1. I'm never sent a refinement before those that it depends on, or one that I already hold.
 2. After every complete batch, each of my triangles refers to three distinct points that I hold.
 3. My finished download has exactly the original points and triangles, wherever I looked and in whatever order.
-4. The part that I'm looking at is sharpened first.
+4. The part that I'm looking at is sharpened first: the nearest detail, or for a view, the detail that looks largest from there.
 5. If my download breaks, it resumes from the detail that I hold, and ends with the full model.
 6. A damaged batch, or detail from some other model, never becomes part of my copy.
 7. If each connection lasts long enough to bring the rough shape, or to resume and bring one refinement, my download finishes.
 8. However many runs it takes, and wherever they were stopped or looking, my finished download is exactly the original.
 9. Damaged detail in my kept file, or detail from another model or edition, never becomes part of my copy.
+10. I'm told that my view is sharp exactly when I hold all that it wants, and asking for it again and again always gets me there.
+11. For a view, I'm sent only what it wants and what that requires, and just as many refinements as I was quoted.
+12. However I mix views, nearest-first batches, breaks and runs, no refinement comes twice or before those that it depends on, and my finished download is exactly the original.
 
 ## Other rules
 - `collect` treats 30 s of silence as a break, and so too a reply that it can't read, `busy`, `damaged_request` and `bad_request`. It gives up after eight tries to get the rough shape, or later after 32 in a row that bring no detail, which outlast any break of two minutes. It then writes nothing, and exits with 1.
@@ -21,8 +24,9 @@ None.
 - In the OBJ file of an unfinished model, the points are numbered again without gaps.
 - Of two refinements that are equally near, the coarser comes first.
 - A kept file that's cut short or damaged within its rough shape can't be recognized. One whose run was killed while saving the rough shape counts as empty.
-- Damage is only cut from a kept file once a server has agreed to resume it. Unless it has `--batches 0`, a run calls the server even if the file is finished, to check the edition.
+- Damage is only cut from a kept file once a server has agreed to resume it, and never by `--quote`. Unless it has `--batches 0`, a run calls the server even if the file is finished, to check the edition.
 - A run that starts from a kept shape has 32 tries, and not eight.
 - A kept file has to be writable, even for `--batches 0`. A run that never gets a rough shape leaves it empty.
 - `--keep` and `--out` are the same path if they lead to one file, however they're spelled.
 - If a finished kept download doesn't match its digest, every run on that file exits with 1 until it's removed, since no batch can be blamed.
+- `--quote` writes its line where `--out` says, and tries again after a break as a download does.
