@@ -5,7 +5,7 @@ import /share/mesh { Point }
 import /share/patch { Patch }
 import /share/wire { BatchLimit, max_batch_size }
 import ./gallery { Exhibit }
-import ./locator { Finished, Rank, rank_of }
+import ./locator { Finished, Rank }
 import ./schedule { follows_wishes, is_required_by, plan_batch, will_hold }
 
 pub type Download {
@@ -179,7 +179,7 @@ proof fn first_lacking_is_nearest(
   // Any other that's lacking was found later, or wasn't found since it comes after them all.
   prove every index in turn..nearest.size { nearest[turn] <= nearest[index] }
   prove every site in exhibit.locator.sites {
-    will_hold(held, sent, site.patch) or nearest[turn] <= rank_of(site, focus)
+    will_hold(held, sent, site.patch) or nearest[turn] <= exhibit.locator.rank_of(site, focus)
   }
 
   prove every number in 1..patches.size {

@@ -1,8 +1,10 @@
 // The sculptures on show. They're made when the server starts, and never change.
 import cores
+import /share/mesh { Point }
 import /share/patch { Patch }
 import /share/wire { Summary, edition_of, is_edition_of }
 import ./locator { Locator, Site }
+import ./measure { SizeSquared }
 import ./sculpture { Sculpture }
 import ./simplify { simplify }
 import ./studio { Detail, Model }
@@ -48,10 +50,20 @@ pub fn Exhibit.new(model: Model, detail: Detail) -> Exhibit {
   }
 
   sculpture = Sculpture.of(scan, patches) else panic("the patches don't rebuild the scan")
-  Exhibit { summary, sculpture, locator: Locator(sculpture.patches[1..].map(site_of)) }
+  sites = sculpture.patches[1..].map(patch => site_of(patch, sculpture.original.points))
+  Exhibit { summary, sculpture, locator: Locator(:distance, sites) }
 }
 
-fn site_of(refinement: Patch) -> Site {
+fn site_of(refinement: Patch, points: [Point]) -> Site {
   [vertex] = refinement.vertices else panic("a refinement adds one point")
-  Site { patch: refinement.number, point: vertex.point }
+  var furthest = 0
+  for face in refinement.faces {
+    for corner in face.corners {
+      furthest = max(furthest, vertex.point.distance_squared(points[corner]))
+    }
+  }
+
+  size_squared =
+    SizeSquared.of(furthest) else panic("a refinement's corners aren't all in one place")
+  Site { patch: refinement.number, point: vertex.point, size_squared }
 }

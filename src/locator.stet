@@ -2,20 +2,35 @@
 // callers share the tree, so a collector can look somewhere else for each batch at no extra cost.
 import bitset { BitSet }
 import /share/mesh { Coordinate, Point }
+import ./measure { Measure, SizeSquared }
 
 const leaf_size = 32
 
-// A refinement, and the point that it adds.
-pub data Site { patch: u32, point: Point }
+// About how far a point of interest is from most of a model. Only speed depends on it.
+const typical_distance = 500_000.0
 
-pub type Locator { pub readonly sites: List<Site>, nodes: List<Node> }
+// A refinement, the point that it adds, and its size.
+pub data Site { patch: u32, point: Point, size_squared: SizeSquared }
+
+pub type Locator {
+  pub readonly measure: Measure,
+  pub readonly sites: List<Site>,
+  nodes: List<Node>,
+}
   claim every at in 0..@nodes.size { is_sound_node(@sites, @nodes, at) }
   // The root is the last node, and has every site.
   claim @sites.is_empty()
     or (@nodes.last() is some(root) and root.start == 0 and root.end == @sites.size)
 
-// The sites from `start` up to `end`, and the corners of a box that holds them.
-data Node { start: Size, end: Size, low: Point, high: Point, halves: (Size, Size)? }
+// The sites from `start` up to `end`, the corners of a box that holds them, and their largest size.
+data Node {
+  start: Size,
+  end: Size,
+  low: Point,
+  high: Point,
+  largest: SizeSquared,
+  halves: (Size, Size)?,
+}
 
 spec fn is_sound_node(sites: [Site], nodes: [Node], at: Int) -> Bool {
   require 0 <= at < nodes.size
@@ -23,6 +38,7 @@ spec fn is_sound_node(sites: [Site], nodes: [Node], at: Int) -> Bool {
   node = nodes[at]
   node.start < node.end <= sites.size
     and (every index in node.start..node.end { is_in_box(sites[index].point, node.low, node.high) })
+    and (every index in node.start..node.end { sites[index].size_squared <= node.largest })
     and if node.halves is some((left, right)) {
       left < at
         and right < at
@@ -36,16 +52,22 @@ spec fn is_in_box(point: Point, low: Point, high: Point) -> Bool {
   low.x <= point.x <= high.x and low.y <= point.y <= high.y and low.z <= point.z <= high.z
 }
 
-pub fn Locator.new(take sites: List<Site>) -> Locator {
-  claim is_permutation(result.sites, old sites)
+pub fn Locator.new(measure: Measure, take sites: List<Site>) -> Locator {
+  claim result.measure == measure and is_permutation(result.sites, old sites)
 
   var nodes = List<Node>()
-  if not sites.is_empty() { _ = add_node(edit sites, edit nodes, 0, sites.size) }
-  Locator { sites, nodes }
+  if not sites.is_empty() { _ = add_node(measure, edit sites, edit nodes, 0, sites.size) }
+  Locator { measure, sites, nodes }
 }
 
 // Adds the node for these sites after its descendants, and returns its position.
-fn add_node(edit sites: [Site], edit nodes: List<Node>, start: Size, end: Size) -> Size {
+fn add_node(
+  measure: Measure,
+  edit sites: [Site],
+  edit nodes: List<Node>,
+  start: Size,
+  end: Size,
+) -> Size {
   require start < end <= sites.size
   decreases end - start
   claim is_shuffled_within(old sites, sites, start, end)
@@ -56,21 +78,26 @@ fn add_node(edit sites: [Site], edit nodes: List<Node>, start: Size, end: Size) 
   }
 
   (low, high) = box_around(sites[start..end])
+  (smallest, largest) = size_range(sites[start..end])
   var halves: (Size, Size)? = none
   if end - start > leaf_size {
     axis = longest_axis(low, high)
     half = (end - start) / 2
 
     // select_nth would do, but proofs don't know that it keeps every item.
-    sites[start..end].sort_by_int(site => axis.of(site.point))
+    if measure is :fineness and is_size_wider(smallest, largest, axis.of(high) - axis.of(low)) {
+      sites[start..end].sort_by_int(site => site.size_squared)
+    } else {
+      sites[start..end].sort_by_int(site => axis.of(site.point))
+    }
 
     // Each half only shuffles its own sites, so the box still holds them all.
-    left = add_node(edit sites, edit nodes, start, start + half)
-    right = add_node(edit sites, edit nodes, start + half, end)
+    left = add_node(measure, edit sites, edit nodes, start, start + half)
+    right = add_node(measure, edit sites, edit nodes, start + half, end)
     halves = (left, right)
   }
 
-  nodes.push(Node { start, end, low, high, halves })
+  nodes.push(Node { start, end, low, high, largest, halves })
   nodes.size - 1
 }
 
@@ -93,6 +120,25 @@ fn box_around(sites: [Site]) -> (Point, Point) {
   }
 
   (low, high)
+}
+
+fn size_range(sites: [Site]) -> (SizeSquared, SizeSquared) {
+  require not sites.is_empty()
+  claim every site in sites { site.size_squared <= result.1 }
+
+  var smallest = sites[0].size_squared, largest = sites[0].size_squared
+  for Site { size_squared, .. } in sites {
+    smallest = min(smallest, size_squared)
+    largest = max(largest, size_squared)
+  }
+
+  (smallest, largest)
+}
+
+// Returns true if a node's sizes spread its sites' fineness more than the length of its box does.
+// If large and small sites shared a leaf, every search would visit it until the last was held.
+fn is_size_wider(smallest: SizeSquared, largest: SizeSquared, length: Int) -> Bool {
+  (F64(largest) / F64(smallest)).sqrt() > 1.0 + F64(length) / typical_distance
 }
 
 type Axis = x | y | z
@@ -123,12 +169,12 @@ pub spec fn Locator.may_skip(self, finished: Finished, held: BitSet) -> Bool {
   }
 }
 
-// The square of a site's distance, and its patch's number. The lowest rank comes first, so a tie
-// goes to the coarser refinement.
+// A site's score, and its patch's number. The lowest rank comes first, so a tie goes to the coarser
+// refinement.
 pub type Rank = (Int, u32)
 
-pub fn rank_of(site: Site, focus: Point) -> Rank {
-  (focus.distance_squared(site.point), site.patch)
+pub fn Locator.rank_of(self, site: Site, focus: Point) -> Rank {
+  (@measure.score(focus.distance_squared(site.point), site.size_squared), site.patch)
 }
 
 // Returns the ranks of up to `count` refinements that aren't held, nearest first.
@@ -157,13 +203,13 @@ pub spec fn Locator.has_found(self, ranks: [Rank], focus: Point, count: Int, hel
     and ranks.is_sorted()
     and @are_missing(ranks, focus, held)
     and every site in @sites {
-      held.has(site.patch) or is_covered(ranks, count, rank_of(site, focus))
+      held.has(site.patch) or is_covered(ranks, count, @rank_of(site, focus))
     }
 }
 
 spec fn Locator.are_missing(self, ranks: [Rank], focus: Point, held: BitSet) -> Bool {
   every rank in ranks {
-    not held.has(rank.1) and any site in @sites { rank == rank_of(site, focus) }
+    not held.has(rank.1) and any site in @sites { rank == @rank_of(site, focus) }
   }
 }
 
@@ -179,13 +225,13 @@ fn Locator.visit(self, node: Size, held: BitSet, edit finished: Finished, edit s
   claim @may_skip(finished, held) and @are_missing(search.best.items(), search.focus, held)
   claim search.keeps(old search)
   claim every index in @nodes[node].start..@nodes[node].end {
-    held.has(@sites[index].patch) or search.covers(rank_of(@sites[index], search.focus))
+    held.has(@sites[index].patch) or search.covers(@rank_of(@sites[index], search.focus))
   }
 
-  if finished.nodes.has(node) or search.is_too_far(@distance_to(node, search.focus)) { return }
+  if finished.nodes.has(node) or search.is_too_far(@least_score(node, search.focus)) { return }
   Node { start, end, halves, .. } = @nodes[node]
   if halves is some((left, right)) {
-    is_left_nearer = @distance_to(left, search.focus) <= @distance_to(right, search.focus)
+    is_left_nearer = @least_score(left, search.focus) <= @least_score(right, search.focus)
     (nearer, further) = if is_left_nearer { (left, right) } else { (right, left) }
 
     // allow(deep-input): each level of the tree has half as many sites
@@ -197,26 +243,26 @@ fn Locator.visit(self, node: Size, held: BitSet, edit finished: Finished, edit s
     for at in start..end {
       invariant every index in start..at {
         held.has(@sites[index].patch)
-          or (not is_finished and search.covers(rank_of(@sites[index], search.focus)))
+          or (not is_finished and search.covers(@rank_of(@sites[index], search.focus)))
       }
 
       if held.has(@sites[at].patch) { continue }
       is_finished = false
-      search.offer(rank_of(@sites[at], search.focus))
+      search.offer(@rank_of(@sites[at], search.focus))
     }
 
     if is_finished { finished.nodes.add(node) }
   }
 }
 
-// Returns the square of the distance to the nearest part of a node's box.
-fn Locator.distance_to(self, node: Size, focus: Point) -> Int {
+// Returns the score that a node's largest site would have in the nearest part of its box.
+fn Locator.least_score(self, node: Size, focus: Point) -> Int {
   require node < @nodes.size
   claim every index in @nodes[node].start..@nodes[node].end {
-    result <= rank_of(@sites[index], focus).0
+    result <= @rank_of(@sites[index], focus).0
   }
 
-  Node { start, end, low, high, .. } = @nodes[node]
+  Node { start, end, low, high, largest, .. } = @nodes[node]
   nearest = Point {
     x: focus.x.clamp(low.x, high.x),
     y: focus.y.clamp(low.y, high.y),
@@ -224,14 +270,14 @@ fn Locator.distance_to(self, node: Size, focus: Point) -> Int {
   }
 
   prove every index in start..end {
-    focus.distance_squared(nearest) <= rank_of(@sites[index], focus).0
+    focus.distance_squared(nearest) <= focus.distance_squared(@sites[index].point)
   } by {
     between_is_nearer(focus.x, nearest.x, @sites[index].point.x)
     between_is_nearer(focus.y, nearest.y, @sites[index].point.y)
     between_is_nearer(focus.z, nearest.z, @sites[index].point.z)
   }
 
-  focus.distance_squared(nearest)
+  @measure.score(focus.distance_squared(nearest), largest)
 }
 
 proof fn between_is_nearer(from: Int, between: Int, to: Int) {
@@ -253,12 +299,12 @@ spec fn Search.keeps(self, was: Search) -> Bool {
   }
 }
 
-fn Search.is_too_far(self, distance_squared: Int) -> Bool {
+fn Search.is_too_far(self, score: Int) -> Bool {
   claim every rank: Rank {
-    if result and rank.0 >= distance_squared { @covers(rank) }
+    if result and rank.0 >= score { @covers(rank) }
   }
 
-  @best.size == @count and @best.peek() is some((worst, _)) and distance_squared > worst
+  @best.size == @count and @best.peek() is some((worst, _)) and score > worst
 }
 
 fn Search.offer(edit self, candidate: Rank) {
