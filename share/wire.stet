@@ -13,6 +13,11 @@ pub const max_batch_size = 4096
 // The most refinements that a caller wants in one batch.
 pub type BatchLimit = Int where 1 <= it <= max_batch_size
 
+pub type Sharpness = Int where 1 <= it <= 1_000_000
+
+// It wants each refinement whose fineness from `focus` is below `sharpness`.
+pub data View { focus: Point, sharpness: Sharpness }
+
 pub type Request =
   | list
   | open(name: Text)

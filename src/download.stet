@@ -3,20 +3,22 @@ import bitset { BitSet }
 import /share/held { count_missing, has_gained, is_in_order }
 import /share/mesh { Point }
 import /share/patch { Patch }
-import /share/wire { BatchLimit, max_batch_size }
+import /share/wire { BatchLimit, View, max_batch_size }
 import ./gallery { Exhibit }
 import ./locator { Finished, Rank }
-import ./schedule { follows_wishes, is_required_by, plan_batch, will_hold }
+import ./schedule { count_required, follows_wishes, is_required_by, plan_batch, will_hold }
 
 pub type Download {
   pub readonly exhibit: read Exhibit,
   pub readonly held: BitSet,  // the patches that the caller has, or that are on their way to it
   pub readonly missing_count: Size,
   pub readonly last_batch: u32,  // The rough shape counts as batch 0.
-  finished: Finished = Finished(),
+  finished_by_distance: Finished = Finished(),
+  finished_by_fineness: Finished = Finished(),
 }
   claim is_reachable(@exhibit.sculpture.patches, @held)
-  claim @exhibit.locator.may_skip(@finished, @held)
+  claim @exhibit.by_distance.may_skip(@finished_by_distance, @held)
+  claim @exhibit.by_fineness.may_skip(@finished_by_fineness, @held)
   claim @missing_count == count_missing(@held, @exhibit.sculpture.patches.size)
   claim @last_batch + @missing_count < @exhibit.sculpture.patches.size
 
@@ -113,11 +115,11 @@ pub fn Download.next_batch(edit self, focus: Point, limit: BatchLimit) -> List<u
   claim never panics except ["deep recursion"]
   claim terminates
 
-  nearest = @exhibit.locator.nearest_missing(focus, limit, @held, edit @finished)
+  nearest = @exhibit.by_distance.nearest_missing(focus, limit, @held, edit @finished_by_distance)
   wanted = nearest.map(rank => rank.1)
 
   // Something is missing, so the locator has found something, and the batch can't be empty.
-  prove any site in @exhibit.locator.sites { not @held.has(site.patch) }
+  prove any site in @exhibit.by_distance.sites { not @held.has(site.patch) }
 
   batch = plan_batch(@exhibit.sculpture, edit @held, wanted, limit)
   proof nearest_wishes_come_first(@exhibit, old @held, focus, limit, nearest, wanted, batch)
@@ -125,6 +127,30 @@ pub fn Download.next_batch(edit self, focus: Point, limit: BatchLimit) -> List<u
   @missing_count -= batch.size
   @last_batch += 1
   batch
+}
+
+// The same for a view. If that's sharp, there are no patches, and they don't count as a batch.
+pub fn Download.sharpen(edit self, view: View, limit: BatchLimit) -> List<u32> {
+  nearest =
+    @exhibit.by_fineness.nearest_missing(view.focus, limit, @held, edit @finished_by_fineness)
+  wanted_count = nearest.find_where(rank => rank.0 >= view.sharpness) else nearest.size
+  wanted = nearest[..wanted_count].map(rank => rank.1)
+  batch = plan_batch(@exhibit.sculpture, edit @held, wanted, limit)
+
+  @missing_count -= batch.size
+  if not batch.is_empty() { @last_batch += 1 }
+  batch
+}
+
+// Returns how many more refinements it would take to make a view sharp.
+pub fn Download.quote(self, view: View) -> Size {
+  locator = @exhibit.by_fineness
+  var wanted = BitSet.new()
+  for site in locator.sites {
+    if locator.rank_of(site, view.focus).0 < view.sharpness { wanted.add(site.patch) }
+  }
+
+  count_required(@exhibit.sculpture, @held, wanted)
 }
 
 proof fn nearest_wishes_come_first(
@@ -137,7 +163,7 @@ proof fn nearest_wishes_come_first(
   batch: [u32],
 ) {
   require nearest.size <= max_batch_size
-  require held.has(0), exhibit.locator.has_found(nearest, focus, limit, held)
+  require held.has(0), exhibit.by_distance.has_found(nearest, focus, limit, held)
   require wanted == nearest.map(rank => rank.1)
   require follows_wishes(exhibit.sculpture.patches, held, wanted, batch)
   claim is_nearest_first(exhibit.sculpture.patches, held, focus, batch)
@@ -165,7 +191,7 @@ proof fn first_lacking_is_nearest(
   turn: Int,
 ) {
   require nearest.size <= max_batch_size
-  require held.has(0), exhibit.locator.has_found(nearest, focus, limit, held)
+  require held.has(0), exhibit.by_distance.has_found(nearest, focus, limit, held)
   require 0 <= turn < nearest.size, not will_hold(held, sent, nearest[turn].1)
   require every index in 0..turn { will_hold(held, sent, nearest[index].1) }
   claim is_nearest_missing(exhibit.sculpture.patches, held, sent, focus, nearest[turn].1)
@@ -178,8 +204,8 @@ proof fn first_lacking_is_nearest(
 
   // Any other that's lacking was found later, or wasn't found since it comes after them all.
   prove every index in turn..nearest.size { nearest[turn] <= nearest[index] }
-  prove every site in exhibit.locator.sites {
-    will_hold(held, sent, site.patch) or nearest[turn] <= exhibit.locator.rank_of(site, focus)
+  prove every site in exhibit.by_distance.sites {
+    will_hold(held, sent, site.patch) or nearest[turn] <= exhibit.by_distance.rank_of(site, focus)
   }
 
   prove every number in 1..patches.size {

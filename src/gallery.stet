@@ -15,7 +15,8 @@ const rough_size = 300
 pub type Exhibit {
   pub readonly summary: Summary,
   pub readonly sculpture: Sculpture,
-  pub readonly locator: Locator,
+  pub readonly by_distance: Locator,
+  pub readonly by_fineness: Locator,
 }
   // The summary describes this sculpture.
   claim @summary.point_count == @sculpture.original.points.size
@@ -25,9 +26,9 @@ pub type Exhibit {
   claim is_edition_of(@summary.edition, @sculpture.patches)
   // The locator has each refinement where its point is, and nothing else.
   claim every number in 1..@sculpture.patches.size {
-    any site in @locator.sites { site.patch == number }
+    any site in @by_distance.sites { site.patch == number }
   }
-  claim every site in @locator.sites {
+  claim every site in @by_distance.sites {
     1 <= site.patch < @sculpture.patches.size
       and @sculpture.patches[site.patch].vertices is [vertex]
       and vertex.point == site.point
@@ -51,7 +52,12 @@ pub fn Exhibit.new(model: Model, detail: Detail) -> Exhibit {
 
   sculpture = Sculpture.of(scan, patches) else panic("the patches don't rebuild the scan")
   sites = sculpture.patches[1..].map(patch => site_of(patch, sculpture.original.points))
-  Exhibit { summary, sculpture, locator: Locator(:distance, sites) }
+  Exhibit {
+    summary,
+    sculpture,
+    by_distance: Locator(:distance, sites),
+    by_fineness: Locator(:fineness, sites),
+  }
 }
 
 fn site_of(refinement: Patch, points: [Point]) -> Site {
