@@ -22,6 +22,8 @@ pub type Request =
   | list
   | open(name: Text)
   | next(focus: Point, limit: BatchLimit)
+  | sharpen(view: View, limit: BatchLimit)
+  | quote(View)
   | resume(Bookmark)
 
 pub type Reply =
@@ -29,6 +31,8 @@ pub type Reply =
   | rough(Summary, Patch)
   | batch(Batch)
   | complete
+  | sharp(missing_count: u32)
+  | quoted(count: u32)
   | resumed(missing_count: u32)
   | refused(Refusal)
 
@@ -79,6 +83,8 @@ pub spec fn request_bytes(request: Request) -> List<u8> {
     :list => ['L']
     :open(name) => ['O'] + sized_bytes(name.bytes)
     :next(focus, limit) => ['N'] + point_bytes(focus) + leb128.encoding(limit)
+    :sharpen(view, limit) => ['V'] + view_bytes(view) + leb128.encoding(limit)
+    :quote(view) => ['Q'] + view_bytes(view)
     :resume(bookmark) => ['R'] + bookmark_bytes(bookmark)
   }
 }
@@ -97,6 +103,15 @@ pub fn Request.encode(self) -> List<u8> {
       out.push('N')
       put_point(edit out, focus)
       leb128.put(edit out, u64(limit))
+    }
+    :sharpen(view, limit) => {
+      out.push('V')
+      put_view(edit out, view)
+      leb128.put(edit out, u64(limit))
+    }
+    :quote(view) => {
+      out.push('Q')
+      put_view(edit out, view)
     }
     :resume(bookmark) => {
       out.push('R')
@@ -119,6 +134,11 @@ pub fn Request.decode(body: [u8]) -> Request {
       read_point(edit input),
       BatchLimit.of(input.varint()) else fail Malformed {},
     )
+    'V' => Request.sharpen(
+      read_view(edit input),
+      BatchLimit.of(input.varint()) else fail Malformed {},
+    )
+    'Q' => Request.quote(read_view(edit input))
     'R' => Request.resume(read_bookmark(edit input))
     else => fail Malformed {}
   })
@@ -138,6 +158,8 @@ pub spec fn reply_bytes(reply: Reply) -> List<u8> {
       + leb128.encoding(batch.missing_count)
       + patches_bytes(batch.patches)
     :complete => ['D']
+    :sharp(missing_count) => ['E'] + leb128.encoding(missing_count)
+    :quoted(count) => ['W'] + leb128.encoding(count)
     :resumed(missing_count) => ['A'] + leb128.encoding(missing_count)
     :refused(refusal) => ['X'] + sized_bytes(refusal.name.bytes)
   }
@@ -164,6 +186,14 @@ pub fn Reply.encode(self) -> List<u8> {
       put_patches(edit out, batch.patches)
     }
     :complete => out.push('D')
+    :sharp(missing_count) => {
+      out.push('E')
+      leb128.put(edit out, missing_count)
+    }
+    :quoted(count) => {
+      out.push('W')
+      leb128.put(edit out, count)
+    }
     :resumed(missing_count) => {
       out.push('A')
       leb128.put(edit out, missing_count)
@@ -191,6 +221,8 @@ pub fn Reply.decode(body: [u8]) -> Reply {
       patches: read_patches(edit input),
     })
     'D' => Reply.complete
+    'E' => Reply.sharp(read_u32(edit input))
+    'W' => Reply.quoted(read_u32(edit input))
     'A' => Reply.resumed(read_u32(edit input))
     'X' => Reply.refused(Refusal.from_name(read_text(edit input)) else fail Malformed {})
     else => fail Malformed {}
@@ -199,6 +231,30 @@ pub fn Reply.decode(body: [u8]) -> Reply {
 
 // A reply reads back as it was written.
 pub proof fn reply_reads_back(reply: Reply) { claim Reply.decode(reply.encode()) == reply }
+
+spec fn view_bytes(view: View) -> List<u8> {
+  point_bytes(view.focus) + leb128.encoding(view.sharpness)
+}
+
+fn put_view(edit out: List<u8>, view: View) {
+  claim out == old out + view_bytes(view)
+
+  put_point(edit out, view.focus)
+  leb128.put(edit out, u64(view.sharpness))
+}
+
+fn read_view(edit input: Cursor) -> View {
+  claim every view: View {
+    if (old input.rest).starts_with(view_bytes(view)) {
+      succeeds and result == view and old input.rest == view_bytes(view) + input.rest
+    }
+  }
+
+  View {
+    focus: read_point(edit input),
+    sharpness: Sharpness.of(input.varint()) else fail Malformed {},
+  }
+}
 
 spec fn bookmark_bytes(bookmark: Bookmark) -> List<u8> {
   sized_bytes(bookmark.name.bytes)

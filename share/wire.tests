@@ -25,6 +25,10 @@ test "requests have the documented bytes" {
   expect Request.open("head").encode() == concat(["O", [4], "head"])
   expect Request.next(point(1, -2, 64), 300).encode() == ['N', 2, 3, 0x80, 1, 0xac, 2]
 
+  view = View { focus: point(1, -2, 64), sharpness: 1_000_000 }
+  expect Request.sharpen(view, 300).encode() == ['V', 2, 3, 0x80, 1, 0xc0, 0x84, 0x3d, 0xac, 2]
+  expect Request.quote(view).encode() == ['Q', 2, 3, 0x80, 1, 0xc0, 0x84, 0x3d]
+
   bookmark = Bookmark { name: "gem", edition: [7; 32], last_batch: 1, held: [3] }
   expect Request.resume(bookmark).encode() == concat(["R", [3], "gem", bookmark.edition, [1, 1, 3]])
 }
@@ -53,6 +57,8 @@ test "replies have the documented bytes" {
   expect Reply.batch(Batch { number: 4, missing_count: 9, patches: [patch] }).encode()
     == concat(["B", [4, 9, 1], patch_bytes])
   expect Reply.complete.encode() == "D"
+  expect Reply.sharp(300).encode() == ['E', 0xac, 2]
+  expect Reply.quoted(0).encode() == ['W', 0]
   expect Reply.resumed(9).encode() == ['A', 9]
   expect Reply.refused(:busy).encode() == concat(["X", [4], "busy"])
 }

@@ -9,7 +9,7 @@ import /share/frame
 import /share/mesh { Mesh, Point }
 import /share/replica { Replica }
 import /share/shapes { is_closed }
-import /share/wire { Batch, BatchLimit, Bookmark, Refusal, Reply, Request, Summary }
+import /share/wire { Batch, BatchLimit, Bookmark, Refusal, Reply, Request, Summary, View }
 import ./collect/main as collector
 import ./studio { Model }
 
@@ -152,6 +152,55 @@ test "a batch needs an open model, a size that's in range and a point that's in 
     largest = frame.wrap(['N', 0x80, 0x94, 0xeb, 0xdc, 0x03, 0, 0, 0x80, 0x20])
     expect replies_in(write_bytes("bob", largest, 1s).bytes())
       is [:batch(Batch { missing_count: 0, .. })]
+  })
+}
+
+test "a view gets the refinements that were quoted, and is then sharp" with scenarios {
+  with_server(() => {
+    var replica = open("ann", :head).1
+    view = View { focus: nose, sharpness: 3 }
+    :quoted(count) = ask("ann", :quote(view)) else panic("no quote")
+    expect 20 < count <= 40 and ask("ann", :quote(view)) == :quoted(count)
+    for (number, size) in [(1, 20), (2, Int(count) - 20)] {
+      :batch(batch) = ask("ann", :sharpen(view, 20)) else panic("no batch")
+      for patch in batch.patches { replica.apply(patch) }
+      expect batch.number == number and batch.patches.size == size
+      expect batch.missing_count == replica.patch_count - replica.held.count()
+    }
+
+    for _ in 0..2 { expect ask("ann", :sharpen(view, 20)) == :sharp(188 - count) }
+    expect ask("ann", :quote(view)) == :quoted(0)
+    expect refine("ann", edit replica, crown, 4096).number == 3
+    expect replica.to_mesh() == original(:head)
+    expect ask("ann", :sharpen(view, 20)) == :complete and ask("ann", :quote(view)) == :quoted(0)
+
+    _ = open("ann", :head)
+    expect ask("ann", :quote(view)) == :quoted(count)
+  })
+}
+
+test "a view needs an open model, and a sharpness and a limit that are in range" with scenarios {
+  with_server(() => {
+    view = View { focus: nose, sharpness: 1 }
+    expect_refusal(
+      "early",
+      framed(each(Request.sharpen(view, 1), Request.quote(view))),
+      :nothing_open,
+    )
+
+    // The sharpness is 0 or 1,000,001, and then the limit is 0 or 4097.
+    bodies: List<List<u8>> = [
+      ['Q', 0, 0, 0, 0],
+      ['Q', 0, 0, 0, 0xc1, 0x84, 0x3d],
+      ['V', 0, 0, 0, 0, 1],
+      ['V', 0, 0, 0, 0xc1, 0x84, 0x3d, 1],
+      ['V', 0, 0, 0, 1, 0],
+      ['V', 0, 0, 0, 1, 0x81, 0x20],
+    ]
+    for at, body in bodies {
+      _ = open("ann-{at}", :knot)
+      expect_refusal("ann-{at}", frame.wrap(body), :bad_request)
+    }
   })
 }
 

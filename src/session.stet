@@ -3,7 +3,7 @@ import bitset { BitSet }
 import /share/bitmap
 import /share/held { count_missing, has_gained, is_in_order }
 import /share/mesh { Point }
-import /share/wire { Batch, BatchLimit, Bookmark, Refusal, Reply, Request, numbers_in }
+import /share/wire { Batch, BatchLimit, Bookmark, Refusal, Reply, Request, View, numbers_in }
 import ./download { Download, is_nearest_first, is_reachable }
 import ./gallery { Exhibit }
 
@@ -69,6 +69,14 @@ pub fn Session.answer(edit self, request: Request) -> Reply fails Refusal {
     :next(focus, limit) => {
       edit download = @download else fail Refusal.nothing_open
       next_reply(edit download, focus, limit)
+    }
+    :sharpen(view, limit) => {
+      edit download = @download else fail Refusal.nothing_open
+      view_reply(edit download, view, limit)
+    }
+    :quote(view) => {
+      download = @download else fail Refusal.nothing_open
+      :quoted(u32(download.quote(view)))
     }
   }
 }
@@ -144,12 +152,22 @@ fn next_reply(edit download: Download, focus: Point, limit: BatchLimit) -> Reply
 
   if download.missing_count == 0 { return :complete }
   numbers = download.next_batch(focus, limit)
-  batch = Batch {
+  :batch(latest_batch(download, numbers))
+}
+
+fn view_reply(edit download: Download, view: View, limit: BatchLimit) -> Reply {
+  if download.missing_count == 0 { return :complete }
+  numbers = download.sharpen(view, limit)
+  if numbers.is_empty() { return :sharp(u32(download.missing_count)) }
+  :batch(latest_batch(download, numbers))
+}
+
+fn latest_batch(download: Download, numbers: [u32]) -> Batch {
+  claim numbers_in(result) == numbers
+
+  Batch {
     number: download.last_batch,
     missing_count: u32(download.missing_count),
     patches: numbers.map(number => download.exhibit.sculpture.patches[number]),
   }
-
-  prove numbers_in(batch) == numbers
-  :batch(batch)
 }

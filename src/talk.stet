@@ -44,7 +44,10 @@ fn answer_requests(edit connection: listener.Connection, exhibits: [Exhibit]) {
   loop {
     connection.mark_idle()  // A shutdown doesn't wait for a connection that is between requests.
     request = read_request(edit connection)
-    if request is :next(_, limit) { connection.reserve_memory(limit * memory_per_refinement) }
+    if request is :next(_, limit) | :sharpen(_, limit) {
+      connection.reserve_memory(limit * memory_per_refinement)
+    }
+
     send_reply(edit connection, session.answer(request))
   }
 }

@@ -165,7 +165,7 @@ fn download_on_one_connection(
       :open(name) => old saved is none and name == order.name
       :resume(bookmark) => old saved is some(earlier) and is_bookmark_of(bookmark, earlier)
       :next(focus, limit) => focus == order.focus and limit <= order.limit
-      :list => false
+      :list | :sharpen(_, _) | :quote(_) => false
     }
   }
 

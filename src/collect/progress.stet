@@ -35,7 +35,7 @@ pub spec fn is_about(reply: Reply, sculpture: Sculpture) -> Bool {
   match reply {
     :rough(summary, rough) => is_start_of(summary, rough, sculpture)
     :batch(batch) => batch.patches.all(patch => is_from(patch, sculpture))
-    :catalog(_) | :complete | :resumed(_) | :refused(_) => true
+    :catalog(_) | :complete | :sharp(_) | :quoted(_) | :resumed(_) | :refused(_) => true
   }
 }
 
