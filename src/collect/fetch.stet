@@ -6,7 +6,7 @@ import settings { Peer }
 import server/listener { Connection }
 import /share/frame
 import /share/mesh { Mesh, Point, has_sound_triangles, max_triangles }
-import /share/wire { BatchLimit, Refusal, Reply, Request, Summary, request_bytes }
+import /share/wire { BatchLimit, Refusal, Reply, Request, Sharpness, Summary, View, request_bytes }
 import /src/sculpture { Sculpture, is_part_of }
 import ./journal { has_only_read }
 import ./kept_file { KeptFile }
@@ -19,8 +19,21 @@ const max_reply_size = 4 << 20
 const tries_to_open = 8
 const tries_to_resume = 32
 
-// What to ask for. With no `batch_count`, it's the whole model.
-pub data Order { name: Text, focus: Point, limit: BatchLimit, batch_count: Size? }
+// What to ask for. With a `sharpness`, it's a view.
+pub data Order {
+  name: Text,
+  focus: Point,
+  sharpness: Sharpness?,
+  limit: BatchLimit,
+  batch_count: Size?,
+}
+
+pub spec fn Order.is_whole(self) -> Bool { @sharpness is none and @batch_count is none }
+
+fn Order.batch_request(self, limit: BatchLimit) -> Request {
+  sharpness = @sharpness else return :next(@focus, limit)
+  :sharpen(View { focus: @focus, sharpness }, limit)
+}
 
 // How many refinements to end up with, if the model has that many. `batch_count` stands for full
 // batches, however small the link makes them.
@@ -59,10 +72,7 @@ pub fn download_and_keep(server: Peer, order: Order, path: Path) -> Mesh {
 
   // If the file's sound detail and all that came were one sculpture's, it ends with the original.
   claim every sculpture: Sculpture {
-    if succeeds
-        and order.batch_count is none
-        and has_only_read(sculpture)
-        and has_only_heard_of(sculpture) {
+    if succeeds and order.is_whole() and has_only_read(sculpture) and has_only_heard_of(sculpture) {
       result == sculpture.original
     }
   }
@@ -95,7 +105,7 @@ pub fn download(
 
   // If all the detail was one sculpture's, a whole download is that sculpture's original.
   claim every sculpture: Sculpture {
-    if succeeds and order.batch_count is none and is_all_from(sculpture, old start) {
+    if succeeds and order.is_whole() and is_all_from(sculpture, old start) {
       result == sculpture.original
     }
   }
@@ -164,8 +174,11 @@ fn download_on_one_connection(
     match request {
       :open(name) => old saved is none and name == order.name
       :resume(bookmark) => old saved is some(earlier) and is_bookmark_of(bookmark, earlier)
-      :next(focus, limit) => focus == order.focus and limit <= order.limit
-      :list | :sharpen(_, _) | :quote(_) => false
+      :next(focus, limit) =>
+        focus == order.focus and order.sharpness is none and limit <= order.limit
+      :sharpen(view, limit) =>
+        view.focus == order.focus and order.sharpness == view.sharpness and limit <= order.limit
+      :list | :quote(_) => false
     }
   }
 
@@ -184,7 +197,9 @@ fn download_on_one_connection(
   claim every sculpture: Sculpture {
     if is_all_from(sculpture, old saved) {
       (if saved is some(later) { is_part_of(later.replica, sculpture) })
-        and if succeeds and goal >= max_triangles { result == sculpture.original }
+        and if succeeds and order.sharpness is none and goal >= max_triangles {
+          result == sculpture.original
+        }
     }
   }
 
@@ -230,11 +245,12 @@ fn download_on_one_connection(
     }
 
     limit = min(pace, goal - progress.refinement_count())
-    reply = ask(edit connection, :next(order.focus, limit)) catch Broken(broken) {
+    reply = ask(edit connection, order.batch_request(limit)) catch Broken(broken) {
       pace = min(limit, progress.missing_count).ceil_div(2)
       fail broken
     }
 
+    if order.sharpness is not none and reply == :sharp(u32(progress.missing_count)) { break }
     :batch(batch) = reply else fail unexpected_reply()
     progress.add(batch)
     if edit kept is some(file) { file.add(progress.summary.edition, batch) }

@@ -86,3 +86,39 @@ test "the largest --batches gives the whole model" with scenarios {
     expect collect("--batches {1 << 56}").stdout == collect("").stdout
   })
 }
+
+// From nearby, a much higher sharpness would want all of the small head.
+type Slight = Int where 1 <= it <= 12
+
+test "a view gives the same shape over any link, and --batches stops it sooner" (
+  spare: [u8; 4],
+  height: i16,
+  sharpness: Slight,
+  batch_size: BatchLimit,
+  batches: u8?,
+) with scenarios {
+  with_collector(() => {
+    view = "--look 0,{16 * Int(height)},400000 --sharpness {sharpness}"
+    var arguments = "{view} --batch-size {batch_size}", plain = collect(view)
+    if batches is some(count) and count * batch_size < plain.point_count() - 300 {
+      plain = collect("{view} --batch-size 1 --batches {count * batch_size}")
+      expect plain.point_count() == 300 + count * batch_size
+    }
+
+    if batches is some(count) { arguments += " --batches {count}" }
+    run = collect_over(head, arguments, at => least_capacity(at) + spare[at % 4])
+    expect run.exit_code == 0 and run.stdout == plain.stdout
+    expect run.limits().all(limit => limit <= batch_size)
+  })
+}
+
+test "a view's batches shrink and grow as the others do" with scenarios {
+  with_collector(() => {
+    run = collect_over(head, "--sharpness 1000000 --batch-size 20", at => {
+      if at < 5 { least_capacity(at) } else { sound }
+    })
+
+    expect run.limits() == [20, 10, 5, 3, 2, 1, 2, 4, 8, 16] + List.filled(8, 20)
+    expect run.exit_code == 0 and run.stdout == collect("").stdout
+  })
+}

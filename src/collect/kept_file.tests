@@ -70,6 +70,39 @@ test "--keep needs a model, and a file other than --out" with scenarios {
   })
 }
 
+test "a bad view changes no file" with scenarios {
+  with_collector(() => {
+    arguments = each(
+      "--sharpness 5",
+      "--model head --sharpness 0",
+      "--model head --sharpness 1000001",
+      "--model head --sharpness 2.5",
+    )
+    files = each("--out o", "--keep k --out o")
+    expect run_command("--server 127.0.0.1:9000 {files} {arguments}").exit_code == 2
+    expect read_file_bytes("k") is none and read_file_bytes("o") is none
+  })
+}
+
+const front = "--look 0,0,400000 --sharpness 3"
+const top = "--look 0,430000,0 --sharpness 3"
+
+test "views add up in a kept file, in either order, and a later run finishes it" with scenarios {
+  with_collector(() => {
+    first = collect("--keep k {front}")
+    both = collect("--keep k {top}")
+    expect held_at_start(both) == first.point_count() - 300
+    expect 300 < first.point_count() < both.point_count() < 488
+
+    _ = collect("--keep other {top}")
+    expect collect("--keep other {front}").stdout == both.stdout
+
+    before = kept_bytes()
+    expect collect("--keep k {front}").stdout == both.stdout and kept_bytes() == before
+    expect held_at_start(expect_to_finish()) == both.point_count() - 300
+  })
+}
+
 type Damage = cut | flipped | extended
 
 fn damage_end(damage: Damage) {

@@ -19,7 +19,11 @@ pub fn Run.point_count(self) -> Int { @stdout.count("v ") }
 
 // How many refinements each request for a batch asked for.
 pub fn Run.limits(self) -> List<Int> {
-  @requests.filter_map(request => if request is :next(_, limit) { Int(limit) } else { none })
+  @requests.filter_map(request => if request is :next(_, limit) | :sharpen(_, limit) {
+    Int(limit)
+  } else {
+    none
+  })
 }
 
 // `capacity` says how many bytes of replies each connection brings, by its number from 0.

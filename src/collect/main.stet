@@ -3,7 +3,7 @@ import error
 import io
 import settings
 import /share/mesh { Coordinate, Mesh, Point }
-import /share/wire { BatchLimit, Summary }
+import /share/wire { BatchLimit, Sharpness, Summary }
 import ./fetch { Order }
 
 // Downloads a sculpture as an OBJ file, or lists the gallery's sculptures.
@@ -11,6 +11,7 @@ data Options is cli.Cli {
   server: settings.Peer,  // the gallery's address
   model: Text?,  // the sculpture to download
   look: Text = "0,0,0",  // the point of interest, as X,Y,Z in micrometers
+  sharpness: Sharpness?,  // fetch only what it takes to look this sharp from there
   batch_size: BatchLimit = 4096,  // the most refinements in one batch
   batches: Size?,  // stop after this many full batches' worth, where 0 gives just the rough shape
   out: cli.File?,  // where to write, in place of standard output
@@ -24,6 +25,10 @@ pub fn main() {
   options = cli.read<Options>("collect")
   focus = parse_point(options.look)
     else fail cli.invalid("collect", "--look takes X,Y,Z, each within 500000000 of 0")
+  if options.sharpness is not none and options.model is none {
+    fail cli.invalid("collect", "--sharpness needs --model")
+  }
+
   out = options.out?.path()
   keep = options.keep?.path()
   if keep is some(path) {
@@ -34,7 +39,14 @@ pub fn main() {
   }
 
   name = options.model else return save_catalog(fetch.list(options.server), out)
-  order = Order { name, focus, limit: options.batch_size, batch_count: options.batches }
+  order = Order {
+    name,
+    focus,
+    sharpness: options.sharpness,
+    limit: options.batch_size,
+    batch_count: options.batches,
+  }
+
   mesh = if keep is some(path) {
     fetch.download_and_keep(options.server, order, path)
   } else {

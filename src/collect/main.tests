@@ -5,7 +5,7 @@ import /share/bitmap
 import /share/frame
 import /share/patch { Patch }
 import /share/samples { gem, gem_patches }
-import /share/wire { Batch, Bookmark, Refusal, Reply, Request, Summary, edition_of }
+import /share/wire { Batch, Bookmark, Refusal, Reply, Request, Summary, View, edition_of }
 
 const command = "--server 127.0.0.1:9000 --model gem --look 1,-2,3 --batch-size 1"
 const next = Request.next(Point { x: 1, y: -2, z: 3 }, 1)
@@ -78,6 +78,7 @@ test "a wrong batch ends the download, with nothing written" with scenarios {
     (bytes, complaint) = each(
       (batch(1, gem_patches()[2]), "doesn't follow the protocol"),
       (framed(:complete), "doesn't follow the protocol"),
+      (framed(:sharp(1)), "doesn't follow the protocol"),
       (batch(2, gem_patches()[1]), "refinement 1 was rejected: repeated"),
       (batch(2, moved), "doesn't match its digest"),
       (framed(:refused(:other_edition)), "the server said other_edition"),
@@ -197,5 +198,23 @@ test "a model's name can't add a line to the list, or control the terminal" with
     _ = write_bytes("gallery", framed(:catalog([Summary { ..summary, name }])), 1s)
     expect collector.wait_for_exit(1m) == 0
     expect collector.stdout() == "{shown}: 6 points, 8 triangles\n"
+  })
+}
+
+const view = View { focus: Point { x: 1, y: -2, z: 3 }, sharpness: 5 }
+
+test "a view only ends well if the server is right about what's missing" with scenarios {
+  scenarios.run(main, autostart: false, () => {
+    listen_at("gallery", 9000)
+    collector = main_host().start_command("{command} --sharpness 5")
+    exchange([], :open("gem"))
+    exchange(framed(:rough(summary, gem_patches()[0])), :sharpen(view, 1))
+    exchange(batch(1, gem_patches()[1]), :sharpen(view, 1))
+
+    (reply, exit_code, point_count) =
+      each((Reply.sharp(1), 0, 5), (Reply.sharp(2), 1, 0), (Reply.complete, 1, 0))
+    _ = write_bytes("gallery", framed(reply), 1s)
+    expect collector.wait_for_exit(1m) == exit_code
+      and collector.stdout().count("v ") == point_count
   })
 }
