@@ -19,20 +19,32 @@ const max_reply_size = 4 << 20
 const tries_to_open = 8
 const tries_to_resume = 32
 
-// What to ask for. With a `sharpness`, it's a view.
+// What to ask for. With a `sharpness`, it's a view, or just a quote for one.
 pub data Order {
   name: Text,
   focus: Point,
   sharpness: Sharpness?,
+  is_quote: Bool,
   limit: BatchLimit,
   batch_count: Size?,
-}
+} where not is_quote or (sharpness is not none and batch_count is none)
+
+pub type Outcome = shape(Mesh) | quote(count: u32)
 
 pub spec fn Order.is_whole(self) -> Bool { @sharpness is none and @batch_count is none }
 
+// It's the kind that was ordered, and each triangle of a shape refers to three distinct points.
+pub spec fn Outcome.is_sound_for(self, order: Order) -> Bool {
+  match self {
+    :shape(mesh) => not order.is_quote and has_sound_triangles(mesh)
+    :quote(_) => order.is_quote
+  }
+}
+
+fn Order.view(self) -> View? { View { focus: @focus, sharpness: try @sharpness } }
+
 fn Order.batch_request(self, limit: BatchLimit) -> Request {
-  sharpness = @sharpness else return :next(@focus, limit)
-  :sharpen(View { focus: @focus, sharpness }, limit)
+  if @view() is some(view) { :sharpen(view, limit) } else { :next(@focus, limit) }
 }
 
 // How many refinements to end up with, if the model has that many. `batch_count` stands for full
@@ -67,18 +79,18 @@ pub fn list(server: Peer) -> List<Summary> {
 }
 
 // Carries on from what the file holds, and adds to it.
-pub fn download_and_keep(server: Peer, order: Order, path: Path) -> Mesh {
-  claim if succeeds { has_sound_triangles(result) }
+pub fn download_and_keep(server: Peer, order: Order, path: Path) -> Outcome {
+  claim if succeeds { result.is_sound_for(order) }
 
   // If the file's sound detail and all that came were one sculpture's, it ends with the original.
   claim every sculpture: Sculpture {
     if succeeds and order.is_whole() and has_only_read(sculpture) and has_only_heard_of(sculpture) {
-      result == sculpture.original
+      result == :shape(sculpture.original)
     }
   }
 
   (opened, start) = KeptFile.open(path, order.name)
-  if order.batch_count == 0 and start is some(held) { return held.checked_mesh() }
+  if order.batch_count == 0 and start is some(held) { return :shape(held.checked_mesh()) }
   download(server, order, start, opened) catch Refused { refusal: :other_edition } {
     fail error.other("the server said other_edition: {path} holds another edition of the model")
   }
@@ -90,14 +102,14 @@ pub fn download(
   order: Order,
   take start: Progress? = none,
   take kept: KeptFile? = none,
-) -> Mesh {
+) -> Outcome {
   // Whatever the server sends, each triangle refers to three distinct points.
-  claim if succeeds { has_sound_triangles(result) }
+  claim if succeeds { result.is_sound_for(order) }
 
   // It never starts again once it has the rough shape, and it returns what it holds at the end.
   claim before Progress.open(_, _, _) { old start is none and not Progress.open returned _ }
   claim if succeeds {
-    last download_on_one_connection returned mesh and mesh == result
+    last download_on_one_connection returned outcome and outcome == result
   }
 
   // Once a batch has been rejected, there's no mesh.
@@ -106,7 +118,7 @@ pub fn download(
   // If all the detail was one sculpture's, a whole download is that sculpture's original.
   claim every sculpture: Sculpture {
     if succeeds and order.is_whole() and is_all_from(sculpture, old start) {
-      result == sculpture.original
+      result == :shape(sculpture.original)
     }
   }
 
@@ -165,7 +177,7 @@ fn download_on_one_connection(
   edit pace: BatchLimit,
   edit saved: Progress?,
   edit kept: KeptFile?,
-) -> Mesh {
+) -> Outcome {
   require pace <= order.limit
   claim pace <= order.limit
 
@@ -176,9 +188,9 @@ fn download_on_one_connection(
       :resume(bookmark) => old saved is some(earlier) and is_bookmark_of(bookmark, earlier)
       :next(focus, limit) =>
         focus == order.focus and order.sharpness is none and limit <= order.limit
-      :sharpen(view, limit) =>
-        view.focus == order.focus and order.sharpness == view.sharpness and limit <= order.limit
-      :list | :quote(_) => false
+      :sharpen(view, limit) => order.view() == view and not order.is_quote and limit <= order.limit
+      :quote(view) => order.view() == view and order.is_quote
+      :list => false
     }
   }
 
@@ -190,7 +202,9 @@ fn download_on_one_connection(
 
   claim if Progress.open returned _ { saved is not none }
   claim if succeeds {
-    has_sound_triangles(result) and saved is some(later) and result == later.replica.to_mesh()
+    result.is_sound_for(order)
+      and saved is some(later)
+      and if result is :shape(mesh) { mesh == later.replica.to_mesh() }
   }
 
   claim if succeeds or fails Broken { Progress.add never failed }
@@ -198,7 +212,7 @@ fn download_on_one_connection(
     if is_all_from(sculpture, old saved) {
       (if saved is some(later) { is_part_of(later.replica, sculpture) })
         and if succeeds and order.sharpness is none and goal >= max_triangles {
-          result == sculpture.original
+          result == :shape(sculpture.original)
         }
     }
   }
@@ -223,7 +237,7 @@ fn download_on_one_connection(
     if reply != :resumed(u32(earlier.missing_count)) { fail unexpected_reply() }
 
     // This waits for the server's answer, since a file with another edition has to stay as it is.
-    if kept is some(file) { file.cut_damage() }
+    if not order.is_quote and kept is some(file) { file.cut_damage() }
   } else {
     :rough(summary, patch) = ask(edit connection, :open(order.name)) else fail unexpected_reply()
     saved = Progress.open(order.name, summary, patch)
@@ -231,6 +245,10 @@ fn download_on_one_connection(
   }
 
   edit progress = saved else panic("the model is open")
+  if order.is_quote and order.view() is some(view) {
+    return :quote(progress.checked_quote(ask(edit connection, :quote(view))))
+  }
+
   while progress.missing_count > 0 and progress.refinement_count() < goal {
     invariant pace <= order.limit
     invariant Progress.add never failed
@@ -258,7 +276,7 @@ fn download_on_one_connection(
   }
 
   if kept is some(file) { file.sync() }  // Some disks only report a failed write now.
-  progress.checked_mesh()
+  :shape(progress.checked_mesh())
 }
 
 fn connect(server: Peer) -> net.Conn {

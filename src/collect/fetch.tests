@@ -122,3 +122,11 @@ test "a view's batches shrink and grow as the others do" with scenarios {
     expect run.exit_code == 0 and run.stdout == collect("").stdout
   })
 }
+
+test "a quote that's lost is asked for again" with scenarios {
+  with_collector(() => {
+    run = collect_over(head, "--sharpness 1000000 --quote", least_capacity)
+    expect run.requests is [:open(_), :quote(_), :resume(_), :quote(_)]
+    expect run.exit_code == 0 and run.stdout == "refinements to fetch: 188\n"
+  })
+}

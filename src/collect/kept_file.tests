@@ -1,5 +1,7 @@
 // These tests run the collector with --keep, many times on one disk.
-import server/scenarios { HostProcess, close, main_host, read_file_bytes, run_command, write_file }
+import server/scenarios {
+  HostProcess, close, main_host, read_file, read_file_bytes, run_command, write_file,
+}
 import /share/bitmap
 import /share/mesh { Point }
 import /src/gallery { Exhibit }
@@ -70,13 +72,17 @@ test "--keep needs a model, and a file other than --out" with scenarios {
   })
 }
 
-test "a bad view changes no file" with scenarios {
+test "a bad view or quote changes no file" with scenarios {
   with_collector(() => {
     arguments = each(
       "--sharpness 5",
       "--model head --sharpness 0",
       "--model head --sharpness 1000001",
       "--model head --sharpness 2.5",
+      "--quote",
+      "--model head --quote",
+      "--model head --sharpness 5 --quote --batches 1",
+      "--model head --sharpness 5 --quote --batches 0",
     )
     files = each("--out o", "--keep k --out o")
     expect run_command("--server 127.0.0.1:9000 {files} {arguments}").exit_code == 2
@@ -100,6 +106,23 @@ test "views add up in a kept file, in either order, and a later run finishes it"
     before = kept_bytes()
     expect collect("--keep k {front}").stdout == both.stdout and kept_bytes() == before
     expect held_at_start(expect_to_finish()) == both.point_count() - 300
+  })
+}
+
+test "a quote allows for what's kept, and adds only a new file's rough shape" with scenarios {
+  with_collector(() => {
+    first = collect("--keep k {front} --quote")
+    _ = collect("--keep rough --batches 0")
+    expect first.requests is [:open(_), :quote(_)] and read_file_bytes("rough") == kept_bytes()
+    held = collect("--keep k {front}").point_count()
+    expect first.exit_code == 0 and first.stdout == "refinements to fetch: {held - 300}\n"
+
+    if each(true, false) { damage_end(:extended) }
+    before = kept_bytes()
+    second = collect("--keep k {top} --quote --out o")
+    expect second.requests is [:resume(_), :quote(_)] and kept_bytes() == before
+    added = collect("--keep k {top}").point_count() - held
+    expect second.stdout == "" and read_file("o") == "refinements to fetch: {added}\n"
   })
 }
 
@@ -148,6 +171,7 @@ test "a file with another model or edition is left as it was, even if it's damag
     expect_refusal(urchin, "", "holds another model")
     expect_refusal(urchin, "--batches 0", "holds another model")
     expect_refusal(finer_head, "", "holds another edition")
+    expect_refusal(finer_head, "{front} --quote", "holds another edition")
   })
 }
 

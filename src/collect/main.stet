@@ -12,6 +12,7 @@ data Options is cli.Cli {
   model: Text?,  // the sculpture to download
   look: Text = "0,0,0",  // the point of interest, as X,Y,Z in micrometers
   sharpness: Sharpness?,  // fetch only what it takes to look this sharp from there
+  quote: Bool = false,  // just say how many refinements that would fetch
   batch_size: BatchLimit = 4096,  // the most refinements in one batch
   batches: Size?,  // stop after this many full batches' worth, where 0 gives just the rough shape
   out: cli.File?,  // where to write, in place of standard output
@@ -29,6 +30,13 @@ pub fn main() {
     fail cli.invalid("collect", "--sharpness needs --model")
   }
 
+  if options.quote {
+    if options.sharpness is none { fail cli.invalid("collect", "--quote needs --sharpness") }
+    if options.batches is not none {
+      fail cli.invalid("collect", "--quote can't go with --batches")
+    }
+  }
+
   out = options.out?.path()
   keep = options.keep?.path()
   if keep is some(path) {
@@ -43,17 +51,21 @@ pub fn main() {
     name,
     focus,
     sharpness: options.sharpness,
+    is_quote: options.quote,
     limit: options.batch_size,
     batch_count: options.batches,
   }
 
-  mesh = if keep is some(path) {
+  outcome = if keep is some(path) {
     fetch.download_and_keep(options.server, order, path)
   } else {
     fetch.download(options.server, order)
   }
 
-  save_mesh(mesh, out)
+  match outcome {
+    :shape(mesh) => save_mesh(mesh, out)
+    :quote(count) => io.save_or_print(out, add => add("refinements to fetch: {count}\n"))
+  }
 }
 
 // Two spellings can only be compared once the file exists, so this creates a missing `keep`, as the

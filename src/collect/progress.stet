@@ -179,6 +179,16 @@ pub fn Progress.checked_mesh(self) -> Mesh {
   mesh
 }
 
+// Returns the count from the reply to a request for a quote.
+pub fn Progress.checked_quote(self, reply: Reply) -> u32 {
+  :quoted(count) = reply else fail unexpected_reply()
+  if count > @missing_count { fail unexpected_reply() }
+
+  // "Nothing to fetch" would mislead, if a finished copy didn't match its digest.
+  if @missing_count == 0 { _ = @checked_mesh() }
+  count
+}
+
 pub fn unexpected_reply() -> error.Error {
   error.other("the server's reply doesn't follow the protocol")
 }

@@ -1,4 +1,4 @@
-import /share/samples { large_patch }
+import /share/samples { gem, gem_patches, large_patch }
 
 // Work that grew with the product of any two of these sizes would run out of a test's steps.
 const huge = 400_000
@@ -25,4 +25,27 @@ test "replies are taken quickly, however long each of their lists is" {
   var progress = Progress.open("heap", summary, large_patch(huge, huge))
   progress.add(batch)
   expect progress.checked_mesh().triangles == last.faces.map(face => face.corners)
+}
+
+test "a quote can't be for more than is missing, or vouch for a wrong copy" {
+  is_right = each(true, false)
+  summary = Summary {
+    name: "gem",
+    point_count: 6,
+    triangle_count: 8,
+    patch_count: 3,
+    digest: if is_right { gem().digest() } else { [0; 32] },
+    edition: [0; 32],
+  }
+
+  var progress = Progress.open("gem", summary, gem_patches()[0])
+  expect progress.checked_quote(:quoted(2)) == 2
+  expect progress.checked_quote(each(Reply.quoted(3), Reply.sharp(2))) fails _
+
+  progress.add(Batch { number: 1, missing_count: 0, patches: gem_patches()[1..] })
+  if is_right {
+    expect progress.checked_quote(:quoted(0)) == 0
+  } else {
+    expect progress.checked_quote(:quoted(0)) fails _
+  }
 }
