@@ -3,7 +3,7 @@ import exec
 import net
 import tasks
 import unix
-import server/listener
+import server/listener { Connection }
 import /share/frame
 import /share/wire { Reply, Request }
 
@@ -32,6 +32,17 @@ pub fn with_server<E>(port: net.Port, triangles: Int, work: fn() fails E) {
   if stopped is not :exited(0) and Process.system() is not :windows {
     panic("the server didn't stop cleanly")
   }
+}
+
+pub fn with_connection<T, E>(port: net.Port, talk: fn(edit Connection) -> T fails E) -> T {
+  socket = net.connect("127.0.0.1", port)
+  var connection = listener.wrap_outgoing(socket.id(), 60s)
+  talk(edit connection)
+}
+
+pub fn ask(edit connection: Connection, request: Request) -> Reply {
+  connection.send(frame.wrap(request.encode()))
+  Reply.decode(frame.read(edit connection, 1 << 20))
 }
 
 pub fn collect_command(port: net.Port, arguments: Str) -> Command {

@@ -5,19 +5,17 @@ import net
 import random
 import settings
 import tasks
-import server/listener { Connection }
 import /share/bitmap
-import /share/frame
 import /share/mesh { Point, max_triangles }
 import /share/replica { Replica }
-import /share/wire { Bookmark, Reply, Request, max_batch_size }
-import ./harness { collect, collect_command, with_server }
+import /share/wire { Bookmark, max_batch_size }
+import ./harness { ask, collect, collect_command, ensure, with_connection, with_server }
 
 fn main() {
   port = settings.port("PORT") else panic("PORT isn't set")
   with_server(port, max_triangles, () => {
     download(port, "knot", 0)  // It has the most patches, and so the largest bookmarks.
-    check_collector(port, "--model head")
+    check_sharpest_view(port)
     _ = collect(port, "--model urchin --keep kept --batches 200").model()
     check_collector(port, "--model urchin --keep kept")
   })
@@ -71,15 +69,19 @@ fn somewhere(edit rng: random.Rng) -> Point {
   Point { x, y, z }
 }
 
-fn with_connection<T, E>(port: net.Port, talk: fn(edit Connection) -> T fails E) -> T {
-  socket = net.connect("127.0.0.1", port)
-  var connection = listener.wrap_outgoing(socket.id(), 60s)
-  talk(edit connection)
+fn check_sharpest_view(port: net.Port) {
+  plain_time = time_collector(port, "--model head")
+  plain = io.read("model.obj")
+  view_time = time_collector(port, "--model head --look 0,0,1500000 --sharpness 1000000")
+  ensure(io.read("model.obj") == plain, "the sharpest view is the whole head")
+  ensure(view_time <= plain_time * 3, "its {view_time} is at most three times {plain_time}")
 }
 
-fn ask(edit connection: Connection, request: Request) -> Reply {
-  connection.send(frame.wrap(request.encode()))
-  Reply.decode(frame.read(edit connection, 1 << 20))
+fn time_collector(port: net.Port, arguments: Str) -> Duration {
+  io.remove("model.obj")
+  start = Clock.monotonic()
+  check_collector(port, arguments)
+  Clock.monotonic() - start
 }
 
 fn check_collector(port: net.Port, arguments: Str) {
