@@ -5,8 +5,11 @@ import /share/mesh { Point }
 import /share/patch { Patch }
 import /share/wire { BatchLimit, View, max_batch_size }
 import ./gallery { Exhibit }
-import ./locator { Finished, Rank }
-import ./schedule { count_required, follows_wishes, is_required_by, plan_batch, will_hold }
+import ./locator { Finished, Locator, Rank }
+import ./schedule { follows_wishes, is_required_by, plan_batch, will_hold }
+import ./views {
+  count_after_batch, count_due, is_lowest_first, is_lowest_missing, is_sharp, is_wanted,
+}
 
 pub type Download {
   pub readonly exhibit: read Exhibit,
@@ -131,26 +134,76 @@ pub fn Download.next_batch(edit self, focus: Point, limit: BatchLimit) -> List<u
 
 // The same for a view. If that's sharp, there are no patches, and they don't count as a batch.
 pub fn Download.sharpen(edit self, view: View, limit: BatchLimit) -> List<u32> {
+  claim result.is_empty() == is_sharp(@exhibit, view, old @held)
+  claim is_in_order(@exhibit.sculpture.patches, old @held, result)
+  claim is_lowest_first(@exhibit, view, old @held, result)
+  claim has_gained(old @held, result, @held)
+  claim count_due(@exhibit, view, @held, 0) == count_due(@exhibit, view, old @held, 0) - result.size
+  claim result.size <= limit and @missing_count == old @missing_count - result.size
+  claim @last_batch == old @last_batch + min(result.size, 1) and identical(@exhibit, old @exhibit)
+  claim never panics except ["deep recursion"]
+  claim terminates
+
   nearest =
     @exhibit.by_fineness.nearest_missing(view.focus, limit, @held, edit @finished_by_fineness)
   wanted_count = nearest.find_where(rank => rank.0 >= view.sharpness) else nearest.size
   wanted = nearest[..wanted_count].map(rank => rank.1)
   batch = plan_batch(@exhibit.sculpture, edit @held, wanted, limit)
+  proof stays_reachable(@exhibit.sculpture.patches, old @held, batch, @held)
+  proof lowest_wishes_come_first(@exhibit, old @held, view, limit, nearest, wanted, batch)
+  proof count_after_batch(@exhibit, view, old @held, batch, @held, 0)
 
   @missing_count -= batch.size
   if not batch.is_empty() { @last_batch += 1 }
   batch
 }
 
-// Returns how many more refinements it would take to make a view sharp.
-pub fn Download.quote(self, view: View) -> Size {
-  locator = @exhibit.by_fineness
-  var wanted = BitSet.new()
-  for site in locator.sites {
-    if locator.rank_of(site, view.focus).0 < view.sharpness { wanted.add(site.patch) }
+proof fn stays_reachable(patches: [Patch], was: BitSet, batch: [u32], now: BitSet) {
+  require is_reachable(patches, was), is_in_order(patches, was, batch), has_gained(was, batch, now)
+  claim is_reachable(patches, now)
+}
+
+proof fn lowest_wishes_come_first(
+  exhibit: Exhibit,
+  held: BitSet,
+  view: View,
+  limit: Int,
+  nearest: [Rank],
+  wanted: [u32],
+  batch: [u32],
+) {
+  require nearest.size <= max_batch_size,
+    exhibit.by_fineness.has_found(nearest, view.focus, limit, held)
+  require wanted.size <= nearest.size
+  require every turn, goal in wanted {
+    goal == nearest[turn].1 and nearest[turn].0 < view.sharpness
   }
 
-  count_required(@exhibit.sculpture, @held, wanted)
+  require follows_wishes(exhibit.sculpture.patches, held, wanted, batch)
+  claim is_lowest_first(exhibit, view, held, batch)
+
+  prove every at in 0..batch.size {
+    every turn, goal in wanted {
+      if not will_hold(held, batch[..at], goal)
+          and (every earlier in wanted[..turn] { will_hold(held, batch[..at], earlier) }) {
+        any site in exhibit.by_fineness.sites {
+          site.patch == goal
+            and is_wanted(site, view)
+            and is_lowest_missing(exhibit, view, held, batch[..at], site)
+        }
+      }
+    }
+  } by {
+    first_lacking_is_lowest(
+      exhibit.by_fineness,
+      held,
+      batch[..at],
+      view.focus,
+      limit,
+      nearest,
+      turn,
+    )
+  }
 }
 
 proof fn nearest_wishes_come_first(
@@ -202,15 +255,31 @@ proof fn first_lacking_is_nearest(
     and patches[goal].vertices is [vertex]
     and distance == focus.distance_squared(vertex.point)
 
-  // Any other that's lacking was found later, or wasn't found since it comes after them all.
-  prove every index in turn..nearest.size { nearest[turn] <= nearest[index] }
-  prove every site in exhibit.by_distance.sites {
-    will_hold(held, sent, site.patch) or nearest[turn] <= exhibit.by_distance.rank_of(site, focus)
-  }
-
+  first_lacking_is_lowest(exhibit.by_distance, held, sent, focus, limit, nearest, turn)
   prove every number in 1..patches.size {
     will_hold(held, sent, patches[number].number)
       or (patches[number].vertices is [vertex]
         and nearest[turn] <= (focus.distance_squared(vertex.point), patches[number].number))
   }
+}
+
+// By either measure, it has the lowest rank of all that are lacking.
+proof fn first_lacking_is_lowest(
+  locator: Locator,
+  held: BitSet,
+  sent: [u32],
+  focus: Point,
+  limit: Int,
+  nearest: [Rank],
+  turn: Int,
+) {
+  require nearest.size <= max_batch_size, locator.has_found(nearest, focus, limit, held)
+  require 0 <= turn < nearest.size
+  require every index in 0..turn { will_hold(held, sent, nearest[index].1) }
+  claim every site in locator.sites {
+    will_hold(held, sent, site.patch) or nearest[turn] <= locator.rank_of(site, focus)
+  }
+
+  // Any other that's lacking was found later, or wasn't found since it comes after them all.
+  prove every index in turn..nearest.size { nearest[turn] <= nearest[index] }
 }

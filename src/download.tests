@@ -4,6 +4,7 @@ import /share/replica { Replica }
 import /share/samples { point }
 import /share/shapes { is_closed }
 import ./studio { Model }
+import ./views { quote }
 
 // The refinements that aren't held, nearest first.
 fn by_distance(patches: [Patch], held: BitSet, focus: Point) -> List<u32> {
@@ -105,7 +106,7 @@ test "any mix of views and nearest-first batches follows the plain rules, and en
       wanted = wanted_by(exhibit, replica.held, view)
       var required = Set<u32>()
       for number in wanted { add_required(patches, replica.held, number, edit required) }
-      expect download.quote(view) == required.size
+      expect quote(exhibit, view, download.held) == required.size
 
       limit = 1 + rng.below(60)
       batch = download.sharpen(view, limit)

@@ -1,7 +1,7 @@
 // The sculptures on show. They're made when the server starts, and never change.
 import cores
 import /share/mesh { Point }
-import /share/patch { Patch }
+import /share/patch { Face, Patch }
 import /share/wire { Summary, edition_of, is_edition_of }
 import ./locator { Locator, Site }
 import ./measure { SizeSquared }
@@ -24,15 +24,36 @@ pub type Exhibit {
   claim @summary.patch_count == @sculpture.patches.size
   claim @summary.digest == @sculpture.original.digest()
   claim is_edition_of(@summary.edition, @sculpture.patches)
-  // The locator has each refinement where its point is, and nothing else.
-  claim every number in 1..@sculpture.patches.size {
-    any site in @by_distance.sites { site.patch == number }
+  // Each locator has every refinement, with its point and its size, and nothing else.
+  claim @by_distance.measure is :distance and are_sites_of(@by_distance.sites, @sculpture)
+  claim @by_fineness.measure is :fineness and are_sites_of(@by_fineness.sites, @sculpture)
+
+pub spec fn are_sites_of(sites: [Site], sculpture: Sculpture) -> Bool {
+  (every number in 1..sculpture.patches.size {
+    any site in sites { site.patch == number }
+  })
+    and every site in sites {
+      1 <= site.patch < sculpture.patches.size
+        and is_site_of(site, sculpture.patches[site.patch], sculpture.original.points)
+    }
+}
+
+// A refinement's size is the distance from its point to the furthest corner of its triangles.
+pub spec fn is_site_of(site: Site, refinement: Patch, points: [Point]) -> Bool {
+  refinement.vertices is [vertex]
+    and vertex.point == site.point
+    and reaches(refinement.faces, points, site.point, site.size_squared)
+    and not reaches(refinement.faces, points, site.point, site.size_squared + 1)
+}
+
+// Some corner is at least this far from `center`.
+pub spec fn reaches(faces: [Face], points: [Point], center: Point, distance_squared: Int) -> Bool {
+  any face in faces {
+    any id in face.corners {
+      id < points.size and center.distance_squared(points[id]) >= distance_squared
+    }
   }
-  claim every site in @by_distance.sites {
-    1 <= site.patch < @sculpture.patches.size
-      and @sculpture.patches[site.patch].vertices is [vertex]
-      and vertex.point == site.point
-  }
+}
 
 pub fn build(detail: Detail) -> List<Exhibit> {
   cores.map(Model.all, model => Exhibit(model, detail))
@@ -61,6 +82,8 @@ pub fn Exhibit.new(model: Model, detail: Detail) -> Exhibit {
 }
 
 fn site_of(refinement: Patch, points: [Point]) -> Site {
+  claim result.patch == refinement.number and is_site_of(result, refinement, points)
+
   [vertex] = refinement.vertices else panic("a refinement adds one point")
   var furthest = 0
   for face in refinement.faces {

@@ -2,7 +2,7 @@
 // callers share the tree, so a collector can look somewhere else for each batch at no extra cost.
 import bitset { BitSet }
 import /share/mesh { Coordinate, Point }
-import ./measure { Measure, SizeSquared }
+import ./measure { Measure, SizeSquared, nearer_and_larger_is_lower }
 
 const leaf_size = 32
 
@@ -269,15 +269,21 @@ fn Locator.least_score(self, node: Size, focus: Point) -> Int {
     z: focus.z.clamp(low.z, high.z),
   }
 
-  prove every index in start..end {
-    focus.distance_squared(nearest) <= focus.distance_squared(@sites[index].point)
-  } by {
+  gap = focus.distance_squared(nearest)
+  score = @measure.score(gap, largest)
+  prove every index in start..end { score <= @rank_of(@sites[index], focus).0 } by {
     between_is_nearer(focus.x, nearest.x, @sites[index].point.x)
     between_is_nearer(focus.y, nearest.y, @sites[index].point.y)
     between_is_nearer(focus.z, nearest.z, @sites[index].point.z)
+    nearer_and_larger_is_lower(
+      gap,
+      largest,
+      focus.distance_squared(@sites[index].point),
+      @sites[index].size_squared,
+    )
   }
 
-  @measure.score(focus.distance_squared(nearest), largest)
+  score
 }
 
 proof fn between_is_nearer(from: Int, between: Int, to: Int) {

@@ -28,6 +28,17 @@ pub fn fineness(distance_squared: Int, size_squared: SizeSquared) -> Int {
   (distance_squared / size_squared).isqrt()
 }
 
+// A refinement's fineness is no higher for being nearer or larger.
+pub proof fn nearer_and_larger_is_lower(
+  near: Int,
+  large: SizeSquared,
+  far: Int,
+  small: SizeSquared,
+) {
+  require 0 <= near <= far, small <= large
+  claim fineness(near, large) <= fineness(far, small)
+}
+
 expect fineness(0, 7) == 0 and fineness(6, 7) == 0 and fineness(7, 7) == 1
 expect fineness(2 * 10.pow(12) - 1, 2) == 999_999 and fineness(2 * 10.pow(12), 2) == 1_000_000
 expect fineness(10.pow(18) - 1, 1) == 999_999_999

@@ -86,16 +86,3 @@ fn next_toward(sculpture: Sculpture, held: BitSet, goal: u32) -> u32 {
 
   number
 }
-
-// Counts the patches that aren't held, and are in `goals` or required by one that is.
-pub fn count_required(sculpture: Sculpture, held: BitSet, take goals: BitSet) -> Size {
-  // A patch only needs those with lower numbers, so one pass finds them all.
-  var count: Size = 0
-  for number, patch in reverse sculpture.patches {
-    if held.has(number) or not goals.has(number) { continue }
-    count += 1
-    for need in patch.needs { goals.add(need) }
-  }
-
-  count
-}

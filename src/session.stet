@@ -6,6 +6,7 @@ import /share/mesh { Point }
 import /share/wire { Batch, BatchLimit, Bookmark, Refusal, Reply, Request, View, numbers_in }
 import ./download { Download, is_nearest_first, is_reachable }
 import ./gallery { Exhibit }
+import ./views { count_due, is_lowest_first, is_sharp, quote }
 
 // It's unique, since a copy wouldn't know what had been sent since it was made.
 pub unique type Session { pub readonly exhibits: [Exhibit], pub readonly download: Download? }
@@ -53,6 +54,23 @@ pub fn Session.answer(edit self, request: Request) -> Reply fails Refusal {
     }
   }
 
+  claim if request is :sharpen(view, limit) {
+    if old @download is some(was) {
+      succeeds and @download is some(now) and is_view_reply(result, was, now, view, limit)
+    } else {
+      fails :nothing_open
+    }
+  }
+
+  claim if request is :quote(view) {
+    identical(self, old self)
+      and if old @download is some(was) {
+        succeeds and result is :quoted(count) and count == count_due(was.exhibit, view, was.held, 0)
+      } else {
+        fails :nothing_open
+      }
+  }
+
   match request {
     :list => :catalog(@exhibits.map(exhibit => exhibit.summary))
     :open(name) => {
@@ -76,7 +94,7 @@ pub fn Session.answer(edit self, request: Request) -> Reply fails Refusal {
     }
     :quote(view) => {
       download = @download else fail Refusal.nothing_open
-      :quoted(u32(download.quote(view)))
+      :quoted(u32(quote(download.exhibit, view, download.held)))
     }
   }
 }
@@ -136,6 +154,37 @@ pub spec fn is_next_reply(
 ) -> Bool {
   if was.missing_count == 0 { return reply is :complete and identical(now, was) }
   :batch(batch) = reply else return false
+  is_next_batch(batch, was, now, limit)
+    and is_nearest_first(was.exhibit.sculpture.patches, was.held, focus, numbers_in(batch))
+}
+
+// The reply says that the view is sharp exactly when that's so. Otherwise it's the next batch,
+// which has only what the view wants and what that requires, and takes its size off the view's
+// quote.
+pub spec fn is_view_reply(
+  reply: Reply,
+  was: Download,
+  now: Download,
+  view: View,
+  limit: Int,
+) -> Bool {
+  if was.missing_count == 0 { return reply is :complete and identical(now, was) }
+  if is_sharp(was.exhibit, view, was.held) {
+    return reply is :sharp(missing_count)
+      and missing_count == now.missing_count == was.missing_count
+      and identical(now.exhibit, was.exhibit)
+      and now.last_batch == was.last_batch
+      and has_gained(was.held, [], now.held)
+  }
+
+  :batch(batch) = reply else return false
+  is_next_batch(batch, was, now, limit)
+    and is_lowest_first(was.exhibit, view, was.held, numbers_in(batch))
+    and count_due(was.exhibit, view, now.held, 0)
+      == count_due(was.exhibit, view, was.held, 0) - batch.patches.size
+}
+
+pub spec fn is_next_batch(batch: Batch, was: Download, now: Download, limit: Int) -> Bool {
   patches = was.exhibit.sculpture.patches
   identical(now.exhibit, was.exhibit)
     and batch.number == now.last_batch == was.last_batch + 1
@@ -143,7 +192,6 @@ pub spec fn is_next_reply(
     and 1 <= batch.patches.size <= limit
     and (every patch in batch.patches { patches.get(patch.number) == patch })
     and is_in_order(patches, was.held, numbers_in(batch))
-    and is_nearest_first(patches, was.held, focus, numbers_in(batch))
     and has_gained(was.held, numbers_in(batch), now.held)
 }
 
@@ -156,6 +204,8 @@ fn next_reply(edit download: Download, focus: Point, limit: BatchLimit) -> Reply
 }
 
 fn view_reply(edit download: Download, view: View, limit: BatchLimit) -> Reply {
+  claim is_view_reply(result, old download, download, view, limit)
+
   if download.missing_count == 0 { return :complete }
   numbers = download.sharpen(view, limit)
   if numbers.is_empty() { return :sharp(u32(download.missing_count)) }

@@ -162,7 +162,6 @@ fn expect_refusal(exhibit: Exhibit, arguments: Str, complaint: Str) {
 }
 
 const urchin = Exhibit(:urchin, 1_000)  // It has the same sizes as the head.
-const finer_head = Exhibit(:head, 1_200)
 
 test "a file with another model or edition is left as it was, even if it's damaged" with scenarios {
   with_collector(() => {
@@ -170,6 +169,8 @@ test "a file with another model or edition is left as it was, even if it's damag
     if each(true, false) { damage_end(:cut) }
     expect_refusal(urchin, "", "holds another model")
     expect_refusal(urchin, "--batches 0", "holds another model")
+
+    finer_head = Exhibit(:head, 1_200)
     expect_refusal(finer_head, "", "holds another edition")
     expect_refusal(finer_head, "{front} --quote", "holds another edition")
   })
