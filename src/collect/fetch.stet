@@ -207,6 +207,22 @@ fn download_on_one_connection(
       and if result is :shape(mesh) { mesh == later.replica.to_mesh() }
   }
 
+  // It only stops short of its goal and of the whole model if the server says that it's sharp.
+  claim if succeeds and not order.is_quote and saved is some(later) {
+    later.missing_count == 0
+      or later.refinement_count() >= goal
+      or (last ask returned :sharp(missing_count) and missing_count == later.missing_count)
+  }
+
+  // A quote is the server's own, and leaves a file that has a rough shape as it was.
+  claim if succeeds and result is :quote(count) {
+    last ask returned :quoted(quoted) and quoted == count
+  }
+
+  claim if order.is_quote and old saved is not none {
+    KeptFile.begin never called and KeptFile.add never called and KeptFile.cut_damage never called
+  }
+
   claim if succeeds or fails Broken { Progress.add never failed }
   claim every sculpture: Sculpture {
     if is_all_from(sculpture, old saved) {
