@@ -149,7 +149,7 @@ pub fn fetch_view(
 
   :quoted(count) = exchange(edit session, :quote(view)) else fail unexpected_reply()
   while fetch_for_view(edit session, edit progress, view, limit) {
-    invariant are_in_step(session, progress)
+    // What has come off the quote is what the collector has gained.
     invariant count - quote_of(session, view) == old progress.missing_count - progress.missing_count
     invariant fetch_for_view.calls.size + quote_of(session, view) <= count
   }

@@ -75,6 +75,7 @@ pub fn quote(exhibit: Exhibit, view: View, held: BitSet) -> Size {
 
   // A patch only needs those with lower numbers, so one pass finds them all.
   for at in reverse 0..patches.size {
+    // The patches from `at` on are counted, and `due` has what's wanted and what those need.
     invariant count == count_due(exhibit, view, held, at)
     invariant is_sharp(exhibit, view, due)
     invariant every number: Int {
@@ -149,10 +150,7 @@ proof fn sharp_holds_all_due(exhibit: Exhibit, view: View, held: BitSet, start: 
     if is_due(exhibit, view, number) { held.has(number) }
   }
 
-  if start < exhibit.sculpture.patches.size {
-    sharp_holds_all_due(exhibit, view, held, start + 1)
-    why_it_is_due(exhibit, view, start)
-  }
+  if start < exhibit.sculpture.patches.size { sharp_holds_all_due(exhibit, view, held, start + 1) }
 }
 
 // Each patch that's due comes off the quote when it's sent.
