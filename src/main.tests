@@ -179,6 +179,23 @@ test "a view gets the refinements that were quoted, and is then sharp" with scen
   })
 }
 
+test "collectors who sharpen views at the same time each get what they would alone" with scenarios {
+  with_server(() => {
+    alone = List.filled_by(3, i => quote_and_sharpen("ann", i))
+    together =
+      simulate(only: [], () => tasks.map_index(3, i => quote_and_sharpen("collector-{i}", i)))
+    expect together == alone
+  })
+}
+
+fn quote_and_sharpen(connection: Str, collector_number: Int) -> List<Reply> {
+  _ = open(connection, :head)
+  view = View { focus: [nose, crown][collector_number % 2], sharpness: 2 + collector_number }
+  [Request.sharpen(view, 5), :quote(view), :sharpen(view, 4096), :sharpen(view, 1)].map(
+    request => ask(connection, request)
+  )
+}
+
 test "a view needs an open model, and a sharpness and a limit that are in range" with scenarios {
   with_server(() => {
     view = View { focus: nose, sharpness: 1 }
@@ -487,5 +504,20 @@ test "of runs that start together on one file, each adds its batch or is refused
     expect added > 0 and runs.count(run => run.stderr.contains("in use")) == 3 - added
     shape = collect("--model head --keep k --batches 0")
     expect shape.stdout.count("v ") == 300 + 10 * added and shape.stderr == ""
+  })
+}
+
+test "whenever a run for a view is killed or its disk fails, the next is sent what it's quoted"
+    with scenarios {
+  set_time_limit(120s)
+  with_server_and_collector(() => {
+    view = "--model head --look 0,0,400000 --sharpness 3"
+    _ = collect("--model head --keep k --batches 0")
+    _ = simulate(() => collect("{view} --keep k --batch-size 20"))
+
+    sharp = collect(view).stdout
+    lacking = sharp.count("v ") - collect("{view} --keep k --batches 0").stdout.count("v ")
+    expect collect("{view} --keep k --quote").stdout == "refinements to fetch: {lacking}\n"
+    expect collect("{view} --keep k").stdout == sharp
   })
 }
