@@ -515,9 +515,12 @@ test "whenever a run for a view is killed or its disk fails, the next is sent wh
     _ = collect("--model head --keep k --batches 0")
     _ = simulate(() => collect("{view} --keep k --batch-size 20"))
 
+    // A later power cut could still take an unsynced batch from k, so these runs share a copy.
+    host("desk").write_file("left", host("desk").read_file_bytes("k") else panic("k exists"))
     sharp = collect(view).stdout
-    lacking = sharp.count("v ") - collect("{view} --keep k --batches 0").stdout.count("v ")
-    expect collect("{view} --keep k --quote").stdout == "refinements to fetch: {lacking}\n"
+    lacking = sharp.count("v ") - collect("{view} --keep left --batches 0").stdout.count("v ")
+    expect collect("{view} --keep left --quote").stdout == "refinements to fetch: {lacking}\n"
+    expect collect("{view} --keep left").stdout == sharp
     expect collect("{view} --keep k").stdout == sharp
   })
 }
