@@ -29,6 +29,13 @@ pub spec fn count_missing(held: BitSet, end: Int) -> Int {
   }
 }
 
+pub proof fn count_at_start(held: BitSet, end: Int) {
+  require end > 0, every number: Int { held.has(number) == (number == 0) }
+  claim count_missing(held, end) == end - 1
+
+  if end > 1 { count_at_start(held, end - 1) }
+}
+
 pub proof fn count_after_adding(was: BitSet, added: Int, now: BitSet, end: Int) {
   require not was.has(added)
     and every number: Int { now.has(number) == (was.has(number) or number == added) }

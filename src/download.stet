@@ -1,6 +1,6 @@
 // One caller's progress through one sculpture.
 import bitset { BitSet }
-import /share/held { count_missing, has_gained, is_in_order }
+import /share/held { count_at_start, count_missing, has_gained, is_in_order }
 import /share/mesh { Point }
 import /share/patch { Patch }
 import /share/wire { BatchLimit, View, max_batch_size }
@@ -69,12 +69,9 @@ pub fn Download.start(exhibit: Exhibit) -> Download {
   claim identical(result.exhibit, exhibit) and result.last_batch == 0
   claim every number: Int { result.held.has(number) == (number == 0) }
 
-  Download {
-    exhibit,
-    held: BitSet.of([0]),
-    missing_count: exhibit.sculpture.patches.size - 1,
-    last_batch: 0,
-  }
+  held = BitSet.of([0])
+  proof count_at_start(held, exhibit.sculpture.patches.size)  // This saves a long search.
+  Download { exhibit, held, missing_count: exhibit.sculpture.patches.size - 1, last_batch: 0 }
 }
 
 // Carries on from what a caller says that it holds. Returns none if no download could have left it
