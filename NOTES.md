@@ -1,11 +1,11 @@
 # Notes
 
 ## Open questions about the spec
-None.
+- What should become of a triangle when `--unit` rounds two of its corners to one point? The ticket has the triangles use the merged point, which would give a line such as `f 7 7 9` and break rule 2. So that triangle, which has no area left, is left out of the file.
 
 ## Rules that must always hold
 1. I'm never sent a refinement before those that it depends on, or one that I already hold.
-2. After every complete batch, each of my triangles refers to three distinct points that I hold.
+2. After every complete batch, each of my triangles refers to three distinct points that I hold. Each triangle in my file has three distinct points too, however it's rounded.
 3. My finished download has exactly the original points and triangles, wherever I looked and in whatever order.
 4. The part that I'm looking at is sharpened first: the nearest detail, or for a view, the detail that looks largest from there.
 5. If my download breaks, it resumes from the detail that I hold, and ends with the full model.
@@ -16,6 +16,9 @@ None.
 10. I'm told that my view is sharp exactly when I hold all that it wants, and asking for it again and again always gets me there.
 11. For a view, I'm sent only what it wants and what that requires, and just as many refinements as I was quoted.
 12. However I mix views, nearest-first batches, breaks and runs, no refinement comes twice or before those that it depends on, and my finished download is exactly the original.
+13. Each coordinate in my file is the true one, rounded to the places that I asked for.
+14. With `--unit`, no point appears twice in my file.
+15. My choice of unit and decimals never changes what I'm sent or what's kept. So in rules 3, 8 and 12, it's the download that's exact, and `--unit` only rounds the file that's written from it.
 
 ## Other rules
 - `collect` treats 30 s of silence as a break, and so too a reply that it can't read, `busy`, `damaged_request` and `bad_request`. It gives up after eight tries to get the rough shape, or later after 32 in a row that bring no detail, which outlast any break of two minutes. It then writes nothing, and exits with 1.
@@ -30,3 +33,4 @@ None.
 - `--keep` and `--out` are the same path if they lead to one file, however they're spelled.
 - If a finished kept download doesn't match its digest, every run on that file exits with 1 until it's removed, since no batch can be blamed.
 - `--quote` writes its line where `--out` says, and tries again after a break as a download does.
+- With `--unit`, a point is still written if all of its triangles were left out, and two triangles that come out with the same three points are both written.
