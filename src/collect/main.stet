@@ -5,9 +5,10 @@ import settings
 import /share/mesh { Coordinate, Mesh, Point }
 import /share/wire { BatchLimit, Sharpness, Summary }
 import ./fetch { Order }
+import ./scale { Scale, Unit }
 
 // Downloads a sculpture as an OBJ file, or lists the gallery's sculptures.
-data Options is cli.Cli {
+data Options {
   server: settings.Peer,  // the gallery's address
   model: Text?,  // the sculpture to download
   look: Text = "0,0,0",  // the point of interest, as X,Y,Z in micrometers
@@ -17,7 +18,11 @@ data Options is cli.Cli {
   batches: Size?,  // stop after this many full batches' worth, where 0 gives just the rough shape
   out: cli.File?,  // where to write, in place of standard output
   keep: cli.File?,  // save the download here as it comes, and carry on from what's there
+  unit: Unit?,  // write coordinates in this unit, in place of micrometers
+  decimals: Int?,  // round them to this many places (by default the most: 3 for mm, 6 for m)
 }
+
+Options is cli.Cli { unit as "--unit" }
 
 pub fn main() {
   // Nothing but the help is printed directly, since that would ignore --out.
@@ -37,6 +42,7 @@ pub fn main() {
     }
   }
 
+  scale = options.scale()
   out = options.out?.path()
   keep = options.keep?.path()
   if keep is some(path) {
@@ -63,9 +69,20 @@ pub fn main() {
   }
 
   match outcome {
-    :shape(mesh) => save_mesh(mesh, out)
+    :shape(mesh) => save_mesh(mesh, scale, out)
     :quote(count) => io.save_or_print(out, add => add("refinements to fetch: {count}\n"))
   }
+}
+
+fn Options.scale(self) -> Scale? {
+  unit = @unit else {
+    if @decimals is not none { fail cli.invalid("collect", "--decimals needs --unit") }
+    return none
+  }
+
+  if @model is none { fail cli.invalid("collect", "--unit needs --model") }
+  Scale.of(unit, @decimals)
+    else fail cli.invalid("collect", "--decimals takes 0 to {unit.max_decimals} for {unit.name}")
 }
 
 // Two spellings can only be compared once the file exists, so this creates a missing `keep`, as the
@@ -99,9 +116,17 @@ fn save_catalog(models: [Summary], path: Path?) {
 }
 
 // OBJ numbers its points from 1.
-fn save_mesh(mesh: Mesh, path: Path?) {
+fn save_mesh(take exact: Mesh, scale: Scale?, path: Path?) {
+  mesh = if scale is some(chosen) { chosen.round_mesh(exact) } else { exact }
   io.save_or_print(path, add => {
-    for point in mesh.points { add("v {point.x} {point.y} {point.z}\n") }
+    for point in mesh.points {
+      if scale is some(chosen) {
+        add("v {chosen.text(point)}\n")
+      } else {
+        add("v {point.x} {point.y} {point.z}\n")
+      }
+    }
+
     for [a, b, c] in mesh.triangles { add("f {a + 1} {b + 1} {c + 1}\n") }
   })
 }

@@ -1,6 +1,7 @@
 // The unit and the decimal places that a shape is written with.
 import decimal
-import /share/mesh { Coordinate, Point }
+import /share/mesh { Coordinate, Mesh, Point }
+import ./merge { merge_equal_points }
 
 // With `max_decimals`, the last place is a micrometer, so nothing is rounded.
 pub table Unit | max_decimals: Int {
@@ -22,8 +23,13 @@ fn Scale.round(self, micrometers: Coordinate) -> Coordinate {
   Coordinate(Int(micrometers).mul_div(1, last_place, :half_up) else panic("it can't grow"))
 }
 
-pub fn Scale.round_point(self, point: Point) -> Point {
+fn Scale.round_point(self, point: Point) -> Point {
   Point { x: @round(point.x), y: @round(point.y), z: @round(point.z) }
+}
+
+// Returns the shape as it's written. Its coordinates count the last place, and not micrometers.
+pub fn Scale.round_mesh(self, exact: Mesh) -> Mesh {
+  merge_equal_points(Mesh { ..exact, points: exact.points.map(point => @round_point(point)) })
 }
 
 // Writes a point that has been rounded.
