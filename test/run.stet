@@ -18,6 +18,7 @@ fn main() {
     check_sharpest_view(port)
     _ = collect(port, "--model urchin --keep kept --batches 200").model()
     check_collector(port, "--model urchin --keep kept")
+    check_collector(port, "--model urchin --keep kept --batches 0 --unit m")
   })
 
   with_server(port, 20_000, () => {
