@@ -2,7 +2,7 @@ import cli
 import error
 import io
 import settings
-import /share/mesh { Coordinate, Mesh, Point }
+import /share/mesh { Coordinate, Mesh, Point, has_sound_triangles }
 import /share/wire { BatchLimit, Sharpness, Summary }
 import ./fetch { Order }
 import ./scale { Scale, Unit }
@@ -27,6 +27,20 @@ Options is cli.Cli { unit as "--unit" }
 pub fn main() {
   // Nothing but the help is printed directly, since that would ignore --out.
   claim never uses Console except [cli.read, io.save_or_print]
+
+  // What's fetched and kept follows from the other options, whatever the unit and decimals are.
+  claim before fetch.download(_, order, _, _) {
+    any cli.read<Options>(_, _, _, _, _) returned given { is_order_for(order, given) }
+  }
+
+  claim before fetch.download_and_keep(_, order, _) {
+    any cli.read<Options>(_, _, _, _, _) returned given { is_order_for(order, given) }
+  }
+
+  // A shape is written with the unit and decimals that were asked for.
+  claim before save_mesh(_, scale, _) {
+    any cli.read<Options>(_, _, _, _, _) returned given { is_scale_for(scale, given) }
+  }
 
   options = cli.read<Options>("collect")
   focus = parse_point(options.look)
@@ -74,6 +88,20 @@ pub fn main() {
   }
 }
 
+spec fn is_order_for(order: Order, options: Options) -> Bool {
+  order.name == options.model
+    and order.focus == parse_point(options.look)
+    and order.sharpness == options.sharpness
+    and order.is_quote == options.quote
+    and order.limit == options.batch_size
+    and order.batch_count == options.batches
+}
+
+spec fn is_scale_for(scale: Scale?, options: Options) -> Bool {
+  unit = options.unit else return scale is none
+  scale is some(chosen) and chosen.is_as_asked(unit, options.decimals)
+}
+
 fn Options.scale(self) -> Scale? {
   unit = @unit else {
     if @decimals is not none { fail cli.invalid("collect", "--decimals needs --unit") }
@@ -117,6 +145,8 @@ fn save_catalog(models: [Summary], path: Path?) {
 
 // OBJ numbers its points from 1.
 fn save_mesh(take exact: Mesh, scale: Scale?, path: Path?) {
+  proved require has_sound_triangles(exact)
+
   mesh = if scale is some(chosen) { chosen.round_mesh(exact) } else { exact }
   io.save_or_print(path, add => {
     for point in mesh.points {
