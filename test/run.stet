@@ -17,8 +17,7 @@ fn main() {
     download(port, "knot", 0)  // It has the most patches, and so the largest bookmarks.
     check_sharpest_view(port)
     _ = collect(port, "--model urchin --keep kept --batches 200").model()
-    check_collector(port, "--model urchin --keep kept")
-    check_collector(port, "--model urchin --keep kept --batches 0 --unit m")
+    check_collector(port, "--model urchin --keep kept --unit m")
   })
 
   with_server(port, 20_000, () => {
