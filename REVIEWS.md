@@ -47,7 +47,7 @@ Each of these was tried. None breaks a stated rule, and the likeliest to hurt a 
 - `--unit mm --look 0,0,1500` looks from 1.5 mm, inside the head, with no warning. At `--sharpness 100`, that costs 222,872 refinements, where the view from 1.5 m costs 20,947.
 - One flipped bit in the first batch of a finished kept file costs the 60 sound batches after it. `--keep k --batches 1 --out o` warned, cut k from 17 MB to 286 KB, replaced the whole head in o with 4,396 points, and exited with 0.
 - Tiny batches cost the server far more for a view, and from the default `--look`. At `--batch-size 1`, the whole head took 12 s nearest-first from `0,0,1500000`, 79 s from the default, and 138 s there with `--sharpness 1000000`. On the largest head, that view hadn't finished after 150 s at `--batch-size 16`, and took 11 s at 4096. Timings were noisy, but README.md's "up to half as long again" only held for large batches.
-- On the largest head, 700 connections with 20 quotes each held up `--batches 1` for 60 s from the same address, with one retry, and for 14 s from another.
+- On the largest head, 700 connections with 20 quotes each held up `--batches 1` for 70 s from the same address, with two retries, and for 14 s from another. The server also works out quotes for callers that have gone: 100 such connections sent 30 KB in all and were reset, and it stayed busy for 112 s.
 - Of the 21,247 points in README.md's view from the front, 8,691 are on the back half of the head.
 
 ### What was tried, and held
