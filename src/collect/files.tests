@@ -20,3 +20,18 @@ test "--out needs a model" with scenarios {
     expect run.stdout == "" and read_file("o") == "mine"
   })
 }
+
+test "whatever the options, --out is left alone or gets the shape that would be printed"
+    with scenarios {
+  with_collector(() => {
+    arguments = [
+      each("", "--keep k"),
+      each("", "--sharpness 2", "--sharpness 2 --quote", "--quote"),
+      each("", "--batches 0", "--unit m"),
+    ].join(" ")
+    write_file("o", "mine")
+    _ = collect("{arguments} --out o")
+    printed = collect(arguments).stdout
+    expect read_file("o") == if printed.starts_with("v ") { printed } else { "mine" }
+  })
+}

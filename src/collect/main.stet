@@ -28,6 +28,9 @@ pub fn main() {
   // Nothing but the help is printed directly, since that would ignore --out.
   claim never uses Console except [cli.read, io.save_or_print]
 
+  // Apart from the kept file, a shape is all that's ever saved.
+  claim never uses files except [save_mesh, is_one_file, fetch.download, fetch.download_and_keep]
+
   // What's fetched and kept follows from the other options, whatever the unit and decimals are.
   claim before fetch.download(_, order, _, _) {
     any cli.read<Options>(_, _, _, _, _) returned given { is_order_for(order, given) }
