@@ -19,6 +19,7 @@
 13. Each coordinate in my file is the true one, rounded to the places that I asked for.
 14. With `--unit`, no point appears twice in my file.
 15. My choice of unit and decimals never changes what I'm sent or what's kept. So in rules 3, 8 and 12, it's the download that's exact, and `--unit` only rounds the file that's written from it.
+16. My `--out` file is only ever replaced by a shape, and a refused run leaves my files as they were.
 
 ## Other rules
 - `collect` treats 30 s of silence as a break, and so too a reply that it can't read, `busy`, `damaged_request` and `bad_request`. It gives up after eight tries to get the rough shape, or later after 32 in a row that bring no detail, which outlast any break of two minutes. It then writes nothing, and exits with 1.
@@ -32,5 +33,5 @@
 - A kept file has to be writable, even for `--batches 0`. A run that never gets a rough shape leaves it empty.
 - `--keep` and `--out` are the same path if they lead to one file, however they're spelled.
 - If a finished kept download doesn't match its digest, every run on that file exits with 1 until it's removed, since no batch can be blamed.
-- `--quote` writes its line where `--out` says, and tries again after a break as a download does.
+- `--quote` tries again after a break as a download does.
 - With `--unit`, a point is still written if all of its triangles were left out, and two triangles that come out with the same three points are both written.

@@ -466,10 +466,10 @@ test "a download outlasts any kind of break that's over within two minutes" with
   })
 }
 
-test "the list of models goes where --out says" with scenarios {
+test "the list of models never goes to --out" with scenarios {
   with_server_and_collector(() => {
-    expect collect("--out models.txt") == CommandResult { exit_code: 0, stdout: "", stderr: "" }
-    expect host("desk").read_file("models.txt") == collect("").stdout
+    run = collect("--out models.txt")
+    expect run.exit_code == 2 and run.stdout == "" and host("desk").read_file("models.txt") is none
   })
 }
 

@@ -122,7 +122,7 @@ test "a quote allows for what's kept, and adds only a new file's rough shape" wi
     second = collect("--keep k {top} --quote --out o")
     expect second.requests is [:resume(_), :quote(_)] and kept_bytes() == before
     added = collect("--keep k {top}").point_count() - held
-    expect second.stdout == "" and read_file("o") == "refinements to fetch: {added}\n"
+    expect second.stdout == "refinements to fetch: {added}\n" and read_file("o") is none
   })
 }
 

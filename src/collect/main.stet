@@ -16,7 +16,7 @@ data Options {
   quote: Bool = false,  // just say how many refinements that would fetch
   batch_size: BatchLimit = 4096,  // the most refinements in one batch
   batches: Size?,  // stop after this many full batches' worth, where 0 gives just the rough shape
-  out: cli.File?,  // where to write, in place of standard output
+  out: cli.File?,  // where to write the shape, in place of standard output
   keep: cli.File?,  // save the download here as it comes, and carry on from what's there
   unit: Unit?,  // write coordinates in this unit, in place of micrometers
   decimals: Int?,  // round them to this many places (by default the most: 3 for mm, 6 for m)
@@ -25,8 +25,8 @@ data Options {
 Options is cli.Cli { unit as "--unit" }
 
 pub fn main() {
-  // Nothing but the help is printed directly, since that would ignore --out.
-  claim never uses Console except [cli.read, io.save_or_print]
+  // Only the help, a quote and the list of models are printed directly, since that ignores --out.
+  claim never uses Console except [cli.read, print_quote, print_catalog, io.save_or_print]
 
   // Apart from the kept file, a shape is all that's ever saved.
   claim never uses files except [save_mesh, is_one_file, fetch.download, fetch.download_and_keep]
@@ -61,6 +61,10 @@ pub fn main() {
 
   scale = options.scale()
   out = options.out?.path()
+  if out is not none and options.model is none {
+    fail cli.invalid("collect", "--out needs --model")
+  }
+
   keep = options.keep?.path()
   if keep is some(path) {
     if options.model is none { fail cli.invalid("collect", "--keep needs --model") }
@@ -69,7 +73,7 @@ pub fn main() {
     }
   }
 
-  name = options.model else return save_catalog(fetch.list(options.server), out)
+  name = options.model else return print_catalog(fetch.list(options.server))
   order = Order {
     name,
     focus,
@@ -87,7 +91,7 @@ pub fn main() {
 
   match outcome {
     :shape(mesh) => save_mesh(mesh, scale, out)
-    :quote(count) => io.save_or_print(out, add => add("refinements to fetch: {count}\n"))
+    :quote(count) => print_quote(count)
   }
 }
 
@@ -137,8 +141,12 @@ fn parse_coordinate(text: Str) -> Coordinate? { Coordinate.of(try text.to_int())
 expect parse_point("1,-2,3") == Point { x: 1, y: -2, z: 3 }
 expect ["", "1,2", "1,2,3,4", "1,2,z", "500000001,0,0"].all(text => parse_point(text) is none)
 
-fn save_catalog(models: [Summary], path: Path?) {
-  io.save_or_print(path, add => {
+fn print_quote(count: u32) {
+  io.with_stdout(add => add("refinements to fetch: {count}\n"))
+}
+
+fn print_catalog(models: [Summary]) {
+  io.with_stdout(add => {
     for model in models {
       name = error.printable(model.name, Int.max_value())  // The server could send anything.
       add("{name}: {model.point_count} points, {model.triangle_count} triangles\n")
