@@ -157,7 +157,7 @@ test "damage is reported, and what it spoiled is fetched again" with scenarios {
 fn expect_refusal(exhibit: Exhibit, arguments: Str, complaint: Str) {
   before = kept_bytes()
   run = collect_over(exhibit, "--keep k --out model.obj {arguments}", _ => sound)
-  expect run.exit_code == 1 and run.stderr.contains(complaint)
+  expect run.exit_code == 1 and run.stderr.contains(complaint) and run.stdout == ""
   expect kept_bytes() == before and read_file_bytes("model.obj") is none
 }
 
@@ -183,6 +183,27 @@ test "a file that has no sound rough shape is left as it was" with scenarios {
     for bytes in [kept_bytes(), copy obj.bytes, ['k'], List.filled(100, u8(0))] {
       write_file("k", bytes)
       expect_refusal(head, "", "can't be recognized")
+    }
+  })
+}
+
+test "a file whose first byte is zero is only empty if it ends within its rough shape"
+    with scenarios {
+  with_collector(() => {
+    _ = collect("--keep k --batches 0")
+    rough_size = kept_bytes().size
+    _ = collect("--keep k --batch-size 70")
+    damaged = [u8(0)] + kept_bytes()[1..]
+    for size in [rough_size + 1, damaged.size] {
+      write_file("k", damaged[..size])
+      expect_refusal(head, "--batches 0", "can't be recognized")
+      expect_refusal(head, "", "can't be recognized")
+      expect_refusal(urchin, "--sharpness 1 --quote", "can't be recognized")
+    }
+
+    for size in [4_000, rough_size] {
+      write_file("k", damaged[..size])
+      expect expect_to_finish().requests[0] == :open("head")
     }
   })
 }
