@@ -1,5 +1,8 @@
+import io
+import system { FakeDisk }
 import /share/samples { gem, gem_patches }
 import /share/wire { edition_of }
+import ./kept_file { KeptFile }
 
 const summary = Summary {
   name: "gem",
@@ -70,4 +73,53 @@ test "nothing is used from a batch that's repeated, out of turn or partly wrong,
   )
   bad = batch_bytes(summary.edition, batch)
   expect_batches(gem_journal(0) + bad + saved_batch(gem_patches(), 1), 0)
+}
+
+with Fs, Disk, FileInfo, FileControl = FakeDisk.new()
+
+fn counts_as_empty(bytes: [u8]) -> Bool {
+  io.save("k", bytes)
+  (_, held) = KeptFile.open("k", "gem") catch _ { return false }
+  held is none
+}
+
+fn without_first_byte(bytes: [u8]) -> List<u8> { [u8(0)] + bytes[1..] }
+
+test "wherever a journal is cut, it only counts as empty if a killed run could have left it" {
+  whole = gem_journal(2)
+  expect counts_as_empty([])
+  for size in 1..=whole.size {
+    expect not counts_as_empty(whole[..size])
+    expect counts_as_empty(without_first_byte(whole[..size])) == (size <= gem_journal(0).size)
+  }
+}
+
+test "a whole rough shape with any bit flipped doesn't count as empty" {
+  unbegun = without_first_byte(gem_journal(0))
+  for at in 0..unbegun.size {
+    for bit in 0..8 {
+      var flipped = copy unbegun
+      flipped[at] ^= 1 << bit
+      expect not counts_as_empty(flipped)
+    }
+  }
+}
+
+test "a journal with a whole batch doesn't count as empty, whatever became of its rough shape" (
+  frame_size: u16?,
+  slips: [(u8, u8)],
+  tail: [u8],
+) {
+  var bytes = without_first_byte(gem_journal(1)) + tail
+  if frame_size is some(size) { bytes[signature.size + 2..][..2].copy_from(size.be_bytes()) }
+  for (at, byte) in slips { bytes[at % gem_journal(0).size] = byte }
+  expect not counts_as_empty(bytes)
+}
+
+// A size or a count that's too large makes the batch look like more of the rough shape.
+test "a batch isn't taken for the rest of a rough shape that's cut short" {
+  var bytes = without_first_byte(gem_journal(1))
+  bytes[signature.size + 2] = 0xff
+  bytes[each(signature.size + 4..gem_journal(0).size)] = each(0x7f, 0xff)
+  expect not counts_as_empty(bytes)
 }
