@@ -20,6 +20,7 @@
 14. With `--unit`, no point appears twice in my file.
 15. My choice of unit and decimals never changes what I'm sent or what's kept. So in rules 3, 8 and 12, it's the download that's exact, and `--unit` only rounds the file that's written from it.
 16. My `--out` file is only ever replaced by a shape, and a refused run leaves my files as they were.
+17. A kept file that holds a batch is never mistaken for an empty one.
 
 ## Other rules
 - `collect` treats 30 s of silence as a break, and so too a reply that it can't read, `busy`, `damaged_request` and `bad_request`. It gives up after eight tries to get the rough shape, or later after 32 in a row that bring no detail, which outlast any break of two minutes. It then writes nothing, and exits with 1.
@@ -27,7 +28,7 @@
 - `collect` only tries once to list the models. It shows a control character in a model's name as an escape, such as `\u{1b}`.
 - In the OBJ file of an unfinished model, the points are numbered again without gaps.
 - Of two refinements that are equally near, the coarser comes first.
-- A kept file that's cut short or damaged within its rough shape can't be recognized. One whose run was killed while saving the rough shape counts as empty.
+- A kept file that's cut short or damaged within its rough shape can't be recognized. It only counts as empty if a run that was killed while saving the rough shape could have left it: a zero first byte, and then some or all of a rough shape, with nothing after that.
 - Damage is only cut from a kept file once a server has agreed to resume it, and never by `--quote`. Unless it has `--batches 0`, a run calls the server even if the file is finished, to check the edition.
 - A run that starts from a kept shape has 32 tries, and not eight.
 - A kept file has to be writable, even for `--batches 0`. A run that never gets a rough shape leaves it empty.

@@ -46,6 +46,9 @@ pub fn read(edit connection: listener.Connection, max_size: Size) -> List<u8> {
 // Returns the body of the frame that the bytes start with, if it's whole and passes its check.
 pub fn first_in(bytes: [u8]) -> [u8]? {
   claim if result is some(found) { bytes.starts_with(frame_bytes(found)) }
+  claim every sent: List<u8> {
+    if sent.size < 1 << 32 and bytes.starts_with(frame_bytes(sent)) { result is not none }
+  }
 
   end = 4 + Int(try bytes.be32(0))
   body = try bytes.slice(4, end)

@@ -232,6 +232,17 @@ pub fn Reply.decode(body: [u8]) -> Reply {
 // A reply reads back as it was written.
 pub proof fn reply_reads_back(reply: Reply) { claim Reply.decode(reply.encode()) == reply }
 
+// Whether these bytes read as a reply with a rough shape until they run out, short of its end.
+pub fn is_cut_rough_reply(bytes: [u8]) -> Bool {
+  var input = cursor.new(bytes)
+  {
+    if input.u8() == 'S' { _ = (read_summary(edit input), read_patch(edit input)) }
+    false
+  } catch e {
+    e is cursor.Error { kind: :truncated, .. }
+  }
+}
+
 spec fn view_bytes(view: View) -> List<u8> {
   point_bytes(view.focus) + leb128.encoding(view.sharpness)
 }

@@ -10,9 +10,7 @@ import /share/wire { BatchLimit, Refusal, Reply, Request, Sharpness, Summary, Vi
 import /src/sculpture { Sculpture, is_part_of }
 import ./journal { has_only_read }
 import ./kept_file { KeptFile }
-import ./progress { Progress, is_about, is_bookmark_of, unexpected_reply }
-
-const max_reply_size = 4 << 20
+import ./progress { Progress, is_about, is_bookmark_of, max_reply_size, unexpected_reply }
 
 // A wrong address should be reported soon. But once there's detail to lose, the tries have to
 // outlast a restart, in which the server makes its models again. These take over two minutes.

@@ -6,9 +6,12 @@ import /share/mesh { Digest }
 import /share/patch { Patch }
 import /share/wire { Batch, Reply, Summary }
 import /src/sculpture { Sculpture, is_part_of }
-import ./progress { Progress, is_about }
+import ./progress { Progress, is_about, max_reply_size }
 
 pub const signature: [u8] = "kept sculpture 1\n".bytes
+
+// The first byte is written last, so this is what a run leaves if it's killed before then.
+pub const unbegun_signature: List<u8> = [0] + signature[1..]
 
 // What a journal holds, up to any damage, and how many of its bytes that takes.
 pub data Contents { progress: Progress, size: Size }
@@ -19,6 +22,42 @@ pub fn start_bytes(summary: Summary, rough: Patch) -> List<u8> {
 
 pub fn batch_bytes(edition: Digest, take batch: Batch) -> List<u8> {
   frame.wrap(concat([edition, Reply.batch(batch).encode()]))
+}
+
+// Whether a run that was killed while it saved the rough shape could have left these bytes.
+pub fn is_unbegun(bytes: [u8]) -> Bool {
+  // It's never so if a batch is whole, wherever that is and whatever came of the bytes before it.
+  claim every at: Size {
+    if at > signature.size and has_frame_at(bytes, at) { not result }
+  }
+
+  rest = bytes.strip_prefix(unbegun_signature) else return unbegun_signature.starts_with(bytes)
+  if not could_start_rough_frame(rest) { return false }
+
+  // Damaged sizes and counts could make a batch read as more of the rough shape.
+  for at in signature.size + 1..bytes.size {
+    invariant every start: Size {
+      if signature.size < start < at { not has_frame_at(bytes, start) }
+    }
+
+    if frame.first_in(bytes[at..]) is not none { return false }
+  }
+
+  true
+}
+
+spec fn has_frame_at(bytes: [u8], at: Size) -> Bool {
+  at < bytes.size and any body: List<u8> {
+    body.size < 1 << 32 and bytes[at..].starts_with(frame.frame_bytes(body))
+  }
+}
+
+fn could_start_rough_frame(bytes: [u8]) -> Bool {
+  size = bytes.be32(0) else return true
+  if size > max_reply_size { return false }
+  body = bytes.slice(4, 4 + Int(size)) else return wire.is_cut_rough_reply(bytes[4..])
+  reply = Reply.decode(body) catch _ { return false }
+  reply is :rough(_, _) and frame.wrap(body).starts_with(bytes)
 }
 
 // Each rough shape and batch that has been read so far was this sculpture's.

@@ -5,7 +5,7 @@ import /share/mesh { Digest }
 import /share/patch { Patch }
 import /share/wire { Batch, Summary }
 import /src/sculpture { Sculpture, is_part_of }
-import ./journal { has_only_read, signature }
+import ./journal { has_only_read, signature, unbegun_signature }
 import ./progress { Progress }
 
 // It's locked against other runs until it's dropped. Anything after `sound_size` is damage.
@@ -19,16 +19,22 @@ pub fn KeptFile.open(path: Path, name: Str) -> (KeptFile, Progress?) {
     }
   }
 
+  // It only starts afresh on what a killed run could have left.
+  claim if succeeds and result.1 is none {
+    last io.File.read_exact returned some(held) and journal.is_unbegun(held)
+  }
+
   file = io.open_to_write(path)
   file.lock(wait: 0s) catch io.Error { reason: :busy, .. } {
     fail error.other("{path} is in use by another run")
   }
 
+  // Some other file may be too large to read.
   opening = file.read_exact(0, min(file.size(), signature.size)) else fail file.error(:changed)
-  if unbegun_signature.starts_with(opening) { return (KeptFile { file, sound_size: 0 }, none) }
-  if opening != signature { fail unrecognized(path) }  // It may be too large to read.
+  if opening != signature and not unbegun_signature.starts_with(opening) { fail unrecognized(path) }
 
-  bytes = file.read_all()
+  bytes = file.read_exact(0, file.size()) else fail file.error(:changed)  // A device has no end.
+  if journal.is_unbegun(bytes) { return (KeptFile { file, sound_size: 0 }, none) }
   contents = journal.replay(bytes) else fail unrecognized(path)
   held_name = contents.progress.summary.name
   if held_name != name { fail error.other("{path} holds another model, {held_name}") }
@@ -44,15 +50,11 @@ fn unrecognized(path: Path) -> error.Error {
   error.other("{path} can't be recognized as a kept download")
 }
 
-// The first byte is written last. So a run that's killed while it saves the rough shape leaves at
-// most this signature, and the next one can tell that from damage.
-const unbegun_signature: List<u8> = [0] + signature[1..]
-
 pub fn KeptFile.begin(edit self, summary: Summary, rough: Patch) {
   bytes = journal.start_bytes(summary, rough)
   @file.resize(0)
   @file.write_at(1, bytes[1..])
-  @file.write_at(0, bytes[..1])
+  @file.write_at(0, bytes[..1])  // Until now, the journal is unbegun.
   @sound_size = bytes.size
   @sync()
 }
