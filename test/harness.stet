@@ -52,7 +52,17 @@ pub fn collect_command(port: net.Port, arguments: Str) -> Command {
 }
 
 pub fn collect(port: net.Port, arguments: Str) -> Run {
-  run = exec.run(collect_command(port, arguments), timeout: 5m)
+  run_to_end(collect_command(port, arguments))
+}
+
+// The line may have redirections, and its `collect` has the server and the head filled in.
+pub fn shell(port: net.Port, line: Str) -> Run {
+  define = `collect() { "$BIN/collect" --server "127.0.0.1:$0" --model head "$@"; }`
+  run_to_end(exec.any_program("sh", ["-c", "{define}; {line}", "{port}"]))
+}
+
+fn run_to_end(command: Command) -> Run {
+  run = exec.run(command, timeout: 5m)
   :exited(exit_code) = run.status else panic("the collector was killed")
   Run { exit_code, stdout: run.unchecked_output.utf8_lossy(), stderr: run.error.utf8_lossy() }
 }

@@ -1,5 +1,7 @@
 // These tests check what a run does to the files that its options name.
-import server/scenarios { read_file, run_command, write_file }
+import file_details
+import io
+import server/scenarios { main_host, read_file, run_command, write_file }
 import ./link { collect, with_collector }
 
 test "a quote is printed, and neither creates nor changes --out" with scenarios {
@@ -33,5 +35,27 @@ test "whatever the options, --out is left alone or gets the shape that would be 
     _ = collect("{arguments} --out o")
     printed = collect(arguments).stdout
     expect read_file("o") == if printed.starts_with("v ") { printed } else { "mine" }
+  })
+}
+
+fn make_link(at: Path, target: Path) {
+  main_host().run_function(() => file_details.make_symlink(target, at) catch e { panic("{e}") })
+}
+
+// What each name in the folder is, without following links.
+fn listing() -> List<(Text, io.Stat)> {
+  main_host().run_function(() => {
+    (io.list(".") catch e { panic("{e}") }).map(entry => (entry.name, entry.stat))
+  })
+}
+
+test "a link to a missing --out is refused, and can still be kept through" with scenarios {
+  with_collector(() => {
+    make_link("k", "o")
+    before = listing()
+    expect collect("--keep k --out o").exit_code == 2 and listing() == before
+
+    expect collect("--keep k --out p").exit_code == 0 and read_file("p") == collect("").stdout
+    expect collect("--keep o --batches 0").stdout == collect("").stdout
   })
 }
