@@ -18,6 +18,13 @@ fn check_output_to_kept(port: net.Port) {
     "collect --keep k >> k",
     "collect --keep k --sharpness 100 --quote >> k",
     "ln k hard && collect --keep k >> hard",
+    "ln -s k soft && collect --keep soft >> k",
+    "collect --keep k >> soft",
+    "collect --keep k --batches 0 1<> k",
+    "collect --keep k --out other >> k",
+    "collect --keep k --out /dev/stdout >> k",
+    "collect --keep /dev/stdout >> k",
+    "collect --keep /dev/fd/3 3<> k >> k",
   ] {
     ensure(shell(port, line).exit_code == 2 and io.read("k") == kept, "{line} is refused")
   }

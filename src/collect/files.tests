@@ -1,6 +1,7 @@
 // These tests check what a run does to the files that its options name.
 import file_details
 import io
+import system
 import server/scenarios { main_host, read_file, run_command, write_file }
 import ./link { collect, with_collector }
 
@@ -59,3 +60,25 @@ test "a link to a missing --out is refused, and can still be kept through" with 
     expect collect("--keep o --batches 0").stdout == collect("").stdout
   })
 }
+
+test "however two paths lead to one file, they're refused without a change to the disk"
+    with scenarios {
+  with_collector(() => {
+    write_file("folder/other", "")
+    for (at, target) in [("link", "o"), ("far", "link"), ("folder/up", "../o"), ("here", ".")] {
+      make_link(system.any_path(at), system.any_path(target))
+    }
+
+    if each(true, false) { write_file("o", "mine") }
+    spellings = ["o", "./o", "folder/../o", "here/o", "link", "far", "folder/up"]
+    before = disk_changes()
+    for keep in spellings {
+      for out in spellings {
+        run = run_command("--server 127.0.0.1:9000 --model head --keep {keep} --out {out}")
+        expect run.exit_code == 2 and disk_changes() == before
+      }
+    }
+  })
+}
+
+fn disk_changes() -> Int { main_host().edit_disk(disk => disk.changes_tried) }

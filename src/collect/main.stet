@@ -29,7 +29,12 @@ pub fn main() {
   claim never uses Console except [cli.read, print_quote, print_catalog, io.save_or_print]
 
   // Apart from the kept file, a shape is all that's ever saved.
-  claim never uses files except [save_mesh, is_one_file, fetch.download, fetch.download_and_keep]
+  claim never uses files except [files.read, save_mesh, fetch.download, fetch.download_and_keep]
+
+  // So a run that's refused for a bad option has changed nothing.
+  claim if fails cli.Error(_) {
+    save_mesh never called and fetch.download never called and fetch.download_and_keep never called
+  }
 
   // What's fetched and kept follows from the other options, whatever the unit and decimals are.
   claim before fetch.download(_, order, _, _) {
