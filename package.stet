@@ -6,4 +6,5 @@ limits src/main.stet
 
 limits src/collect/main.stet
   may connect to $--server
+  may read /dev/stdout
   may edit $--out, $--keep

@@ -82,3 +82,13 @@ test "however two paths lead to one file, they're refused without a change to th
 }
 
 fn disk_changes() -> Int { main_host().edit_disk(disk => disk.changes_tried) }
+
+test "a kept file isn't written over on a disk that ignores case" with scenarios {
+  with_collector(() => {
+    main_host().edit_disk(disk => { disk.ignores_case = true })
+    run = collect("--keep k --out K")
+    expect run.exit_code == 1 and run.stderr.contains("is the kept file")
+    expect collect("--keep k --out K").exit_code == 2
+    expect collect("--keep k --batches 0").stdout == collect("").stdout
+  })
+}

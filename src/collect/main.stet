@@ -1,5 +1,6 @@
 import cli
 import error
+import file_details
 import io
 import settings
 import /share/mesh { Coordinate, Mesh, Point, has_sound_triangles }
@@ -73,6 +74,10 @@ pub fn main() {
   keep = options.keep?.path()
   if keep is some(path) {
     if options.model is none { fail cli.invalid("collect", "--keep needs --model") }
+    if io.is_same_file(path, "/dev/stdout") {
+      fail cli.invalid("collect", "standard output is the file that --keep names")
+    }
+
     if out is some(other) and is_one_file(path, other) {
       fail cli.invalid("collect", "--keep and --out name the same file")
     }
@@ -92,6 +97,11 @@ pub fn main() {
     fetch.download_and_keep(options.server, order, path)
   } else {
     fetch.download(options.server, order)
+  }
+
+  // Two new names may only now have turned out to be one, as on a disk that ignores case.
+  if keep is some(path) and out is some(other) and io.is_same_file(path, other) {
+    fail error.other("{other} is the kept file, so it isn't written over")
   }
 
   match outcome {
@@ -125,15 +135,12 @@ fn Options.scale(self) -> Scale? {
     else fail cli.invalid("collect", "--decimals takes 0 to {unit.max_decimals} for {unit.name}")
 }
 
-// Two spellings can only be compared once the file exists, so this creates a missing `keep`, as the
-// download is about to. It takes that back if they're the same.
+// If neither exists yet, it compares the places where they'd be created.
 fn is_one_file(keep: Path, out: Path) -> Bool {
-  if keep.display() == out.display() or io.is_same_file(keep, out) { return true }
-  is_new = not io.exists(keep)
-  _ = io.open_to_write(keep, durable: false)
-  is_same = io.is_same_file(keep, out)
-  if is_same and is_new { io.remove(keep) }
-  is_same
+  if keep.display() == out.display() { return true }
+  if io.stat(keep) is not none or io.stat(out) is not none { return io.is_same_file(keep, out) }
+  (first, second) = (file_details.resolve_link(keep), file_details.resolve_link(out))
+  io.is_within(first, second) and io.is_within(second, first)
 }
 
 fn parse_point(text: Str) -> Point? {
