@@ -218,3 +218,31 @@ test "a view only ends well if the server is right about what's missing" with sc
       and collector.stdout().count("v ") == point_count
   })
 }
+
+// A model with as many patches as the largest. The test holds its rough shape and one refinement.
+const large = Summary { ..summary, patch_count: 2_000_000 }
+
+// Breaks the connection after refinement `number`, which decides how long the bookmark is. Returns
+// the size of that request, just as it has been sent on a new connection.
+fn await_bookmark(number: u32) -> Int {
+  exchange([], :open("gem"))
+  exchange(framed(:rough(large, gem_patches()[0])), next)
+  patch = Patch { number, needs: [0], vertices: [], faces: [] }
+  exchange(framed(:batch(Batch { number: 1, missing_count: 1_999_998, patches: [patch] })), next)
+
+  listen_at("gallery", 9000)
+  bytes = write_bytes("gallery", [], 15s).bytes()
+  request = frame.first_in(bytes) else panic("a whole request came")
+  expect Request.decode(request) is :resume(_)
+  request.size
+}
+
+test "a bookmark that takes 46 s to arrive is answered on the same connection" with scenarios {
+  scenarios.run(main, autostart: false, () => {
+    listen_at("gallery", 9000)
+    _ = main_host().start_command(command)
+    expect await_bookmark(1_474_200) == 184_321
+    expect not write_bytes("gallery", [], 46s).is_closed()
+    exchange(framed(:resumed(1_999_998)), next)
+  })
+}
