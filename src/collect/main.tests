@@ -246,3 +246,51 @@ test "a bookmark that takes 46 s to arrive is answered on the same connection" w
     exchange(framed(:resumed(1_999_998)), next)
   })
 }
+
+type Refinement = u32 where 1 <= it < 2_000_000
+
+test "any bookmark gets its answer over a link that carries 1,000 bytes a second" (
+  number: Refinement,
+) with scenarios {
+  scenarios.run(main, autostart: false, () => {
+    listen_at("gallery", 9000)
+    _ = main_host().start_command(command)
+
+    // The link has taken the whole frame into its buffer, and passes on a byte each millisecond.
+    expect not write_bytes("gallery", [], 1ms * (await_bookmark(number) + 8)).is_closed()
+    answer = framed(:resumed(1_999_998))
+    expect not write_bytes("gallery", [], 1ms * answer.size).is_closed()
+    exchange(answer, next)
+  })
+}
+
+test "a bookmark is allowed one more second of silence for each whole 1,000 bytes" with scenarios {
+  scenarios.run(main, autostart: false, () => {
+    listen_at("gallery", 9000)
+    _ = main_host().start_command(command)
+    (number, size, allowed) = each(
+      (u32(1), 47, 30s),
+      (u32(7_615), 992, 30s),
+      (u32(7_616), 1_000, 31s),
+      (u32(1_474_200), 184_321, 214s),
+      (u32(1_999_999), 250_041, 280s),
+    )
+    expect await_bookmark(number) == size
+    expect not write_bytes("gallery", [], allowed - 500ms).is_closed()
+    expect write_bytes("gallery", [], 1s).is_closed()
+
+    listen_at("gallery", 9000)
+    expect write_bytes("gallery", [], 15s).bytes().size == size + frame.overhead
+  })
+}
+
+test "once a large bookmark has been answered, 30 s of silence is a break again" with scenarios {
+  scenarios.run(main, autostart: false, () => {
+    listen_at("gallery", 9000)
+    _ = main_host().start_command(command)
+    _ = await_bookmark(1_474_200)
+    exchange(framed(:resumed(1_999_998)), next)
+    expect not write_bytes("gallery", [], 29s).is_closed()
+    expect write_bytes("gallery", [], 2s).is_closed()
+  })
+}
