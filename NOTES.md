@@ -21,9 +21,11 @@
 15. My choice of unit and decimals never changes what I'm sent or what's kept. So in rules 3, 8 and 12, it's the download that's exact, and `--unit` only rounds the file that's written from it.
 16. My `--out` file is only ever replaced by a shape, and a refused run leaves my files as they were.
 17. A kept file that holds a batch is never mistaken for an empty one.
+18. My download resumes over any unbroken link that carries 1,000 bytes a second, however it buffers.
 
 ## Other rules
-- `collect` treats 30 s of silence as a break, and so too a reply that it can't read, `busy`, `damaged_request` and `bad_request`. It gives up after eight tries to get the rough shape, or later after 32 in a row that bring no detail, which outlast any break of two minutes. It then writes nothing, and exits with 1.
+- `collect` treats silence as a break, after the time that README.md gives, and so too a reply that it can't read, `busy`, `damaged_request` and `bad_request`. It gives up after eight tries to get the rough shape, or later after 32 in a row that bring no detail, which outlast any break of two minutes. It then writes nothing, and exits with 1.
+- The silence that's allowed for a bookmark goes by its request's body, without the frame's eight bytes, and lasts until all of the answer has come.
 - After a lost batch, `collect` asks for half as many refinements, and after one that arrives, twice as many, up to `--batch-size`. A try after which it asks for less isn't one of the 32, and the next follows at once.
 - `collect` only tries once to list the models. It shows a control character in a model's name as an escape, such as `\u{1b}`.
 - In the OBJ file of an unfinished model, the points are numbered again without gaps.

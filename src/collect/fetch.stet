@@ -12,6 +12,11 @@ import ./journal { has_only_read }
 import ./kept_file { KeptFile }
 import ./progress { Progress, is_about, is_bookmark_of, max_reply_size, unexpected_reply }
 
+const max_silence = 30s
+
+// A link that buffers a large bookmark looks silent for as long as it takes to pass that on.
+const least_bytes_per_second = 1_000
+
 // A wrong address should be reported soon. But once there's detail to lose, the tries have to
 // outlast a restart, in which the server makes its models again. These take over two minutes.
 const tries_to_open = 8
@@ -71,7 +76,7 @@ Refused is Shown {
 
 pub fn list(server: Peer) -> List<Summary> {
   socket = connect(server)
-  var connection = listener.wrap_outgoing(socket.id(), 30s)
+  var connection = listener.wrap_outgoing(socket.id(), max_silence)
   :catalog(summaries) = ask(edit connection, :list) else fail unexpected_reply()
   summaries
 }
@@ -245,7 +250,7 @@ fn download_on_one_connection(
   claim if succeeds or fails Broken { KeptFile.add never failed }
 
   socket = connect(server)
-  var connection = listener.wrap_outgoing(socket.id(), 30s)
+  var connection = listener.wrap_outgoing(socket.id(), max_silence)
   if saved is some(earlier) {
     reply = ask(edit connection, :resume(earlier.bookmark()))
     if reply != :resumed(u32(earlier.missing_count)) { fail unexpected_reply() }
@@ -309,8 +314,11 @@ fn ask(edit connection: Connection, request: Request) -> Reply {
   // Nothing that goes wrong on the way ends the download. Only the server's refusal does.
   claim succeeds or fails Broken or Reply.decode returned :refused(_)
 
+  message = request.encode()
+  transit = if request is :resume(_) { 1s * (message.size / least_bytes_per_second) } else { 0s }
+  connection.idle_timeout = max_silence + transit
   body = {
-    connection.send(frame.wrap(request.encode()))
+    connection.send(frame.wrap(message))
     frame.read(edit connection, max_reply_size)
   } catch e {
     fail Broken { cause: "no whole reply came: {e}" }
