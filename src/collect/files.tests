@@ -92,3 +92,12 @@ test "a kept file isn't written over on a disk that ignores case" with scenarios
     expect collect("--keep k --batches 0").stdout == collect("").stdout
   })
 }
+
+test "a missing folder or a folder for --out is reported before anything is fetched"
+    with scenarios {
+  with_collector(() => {
+    write_file("folder/other", "")
+    run = collect("--keep k --out {each("nodir/head.obj", "folder")}")
+    expect run.exit_code == 1 and run.requests.is_empty() and read_file("k") is none
+  })
+}
