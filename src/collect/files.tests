@@ -2,7 +2,7 @@
 import file_details
 import io
 import system
-import server/scenarios { main_host, read_file, run_command, write_file }
+import server/scenarios { main_host, read_file, read_file_bytes, run_command, write_file }
 import ./link { collect, with_collector }
 
 test "a quote is printed, and neither creates nor changes --out" with scenarios {
@@ -43,11 +43,10 @@ fn make_link(at: Path, target: Path) {
   main_host().run_function(() => file_details.make_symlink(target, at) catch e { panic("{e}") })
 }
 
-// What each name in the folder is, without following links.
+// Each file and link, with its size, time and identity.
 fn listing() -> List<(Text, io.Stat)> {
-  main_host().run_function(() => {
-    (io.list(".") catch e { panic("{e}") }).map(entry => (entry.name, entry.stat))
-  })
+  entries = main_host().run_function(() => io.walk(".", _ => true) catch e { panic("{e}") })
+  entries.filter(entry => entry.stat.kind is not :folder).map(entry => (entry.name, entry.stat))
 }
 
 test "a link to a missing --out is refused, and can still be kept through" with scenarios {
@@ -99,5 +98,69 @@ test "a missing folder or a folder for --out is reported before anything is fetc
     write_file("folder/other", "")
     run = collect("--keep k --out {each("nodir/head.obj", "folder")}")
     expect run.exit_code == 1 and run.requests.is_empty() and read_file("k") is none
+  })
+}
+
+fn make_places() {
+  for path in ["o", "sealed", "folder/o", "locked/o"] { write_file(path, "mine") }
+  for (at, target) in [
+    ("to-o", "o"),
+    ("to-new", "folder/new"),
+    ("to-folder", "folder"),
+    ("to-nodir", "nodir/new"),
+    ("to-locked", "locked/new"),
+    ("circle", "circle"),
+  ] {
+    make_link(system.any_path(at), system.any_path(target))
+  }
+
+  main_host().run_function(() => {
+    {
+      file_details.chmod("sealed", 0o444)
+      file_details.chmod("locked", 0o555)
+    } catch e {
+      panic("{e}")
+    }
+  })
+}
+
+const bad_places = [
+  "nodir/new", "nodir/", "o/new", "folder", "folder/", ".", "locked/new", "locked/o", "sealed",
+  "to-folder", "to-nodir", "to-locked", "circle",
+]
+
+test "wherever a shape can't be saved, the run fails before it calls the server or keeps anything"
+    with scenarios {
+  with_collector(() => {
+    make_places()
+    _ = collect("--keep damaged --batch-size 10 --batches 2")
+    write_file("damaged", (read_file_bytes("damaged") else panic("it exists")) + "junk".bytes)
+    before = listing()
+    for out in bad_places {
+      for arguments in ["", "--sharpness 2", "--keep k", "--keep damaged"] {
+        run = collect("{arguments} --out {out}")
+        expect run.exit_code == 1 and run.requests.is_empty() and listing() == before
+      }
+
+      expect collect("--sharpness 2 --quote --out {out}").exit_code == 0 and listing() == before
+    }
+  })
+}
+
+test "wherever a shape can be saved, nothing changes there until it has come" with scenarios {
+  with_collector(() => {
+    make_places()
+    (out, file) = each(
+      ("new", "new"),
+      ("o", "o"),
+      ("folder/new", "folder/new"),
+      ("to-o", "o"),
+      ("to-new", "folder/new"),
+      ("to-folder/new", "folder/new"),
+    )
+    before = listing()
+    run = run_command("--server 127.0.0.1:9000 --model head --out {out}")
+    expect run.exit_code == 1 and run.stderr.count("trying again") == 7 and listing() == before
+    expect collect("--keep k --out {out}").exit_code == 0 and read_file(file) == collect("").stdout
   })
 }
