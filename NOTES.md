@@ -35,6 +35,7 @@
 - A run that starts from a kept shape has 32 tries, and not eight.
 - A kept file has to be writable, even for `--batches 0`. A run that never gets a rough shape leaves it empty.
 - `--keep` and `--out` are the same path if they lead to one file, however they're spelled. If that only shows once the kept file has been created, as on a disk that ignores case, the run keeps its download, writes no shape and exits with 1.
+- An `--out` that's a pipe or a device isn't checked before the download, and nor is the room on its disk.
 - Standard output may not be the kept file, even if the shape goes to `--out`.
 - If a finished kept download doesn't match its digest, every run on that file exits with 1 until it's removed, since no batch can be blamed.
 - `--quote` tries again after a break as a download does.

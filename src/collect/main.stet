@@ -30,11 +30,20 @@ pub fn main() {
   claim never uses Console except [cli.read, print_quote, print_catalog, io.save_or_print]
 
   // Apart from the kept file, a shape is all that's ever saved.
-  claim never uses files except [files.read, save_mesh, fetch.download, fetch.download_and_keep]
+  claim never uses files except [
+    files.read,
+    check_out,
+    save_mesh,
+    fetch.download,
+    fetch.download_and_keep,
+  ]
 
   // So a run that's refused for a bad option has changed nothing.
   claim if fails cli.Error(_) {
-    save_mesh never called and fetch.download never called and fetch.download_and_keep never called
+    check_out never called
+      and save_mesh never called
+      and fetch.download never called
+      and fetch.download_and_keep never called
   }
 
   // What's fetched and kept follows from the other options, whatever the unit and decimals are.
@@ -93,6 +102,7 @@ pub fn main() {
     batch_count: options.batches,
   }
 
+  if not order.is_quote and out is some(path) { check_out(path) }
   outcome = if keep is some(path) {
     fetch.download_and_keep(options.server, order, path)
   } else {
@@ -141,6 +151,15 @@ fn is_one_file(keep: Path, out: Path) -> Bool {
   if io.stat(keep) is not none or io.stat(out) is not none { return io.is_same_file(keep, out) }
   (first, second) = (file_details.resolve_link(keep), file_details.resolve_link(out))
   io.is_within(first, second) and io.is_within(second, first)
+}
+
+type Abandoned {}
+
+// Fails as saving a shape there would, by starting a save and abandoning it.
+fn check_out(out: Path) {
+  // Opening one of these may wait for its reader, and closing it would end that reader's input.
+  if io.stat(out)?.kind is some(:pipe | :char_device) { return }
+  io.save_or_print(out, _ => fail Abandoned {}) catch Abandoned(_) {}
 }
 
 fn parse_point(text: Str) -> Point? {
