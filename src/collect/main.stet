@@ -149,7 +149,15 @@ fn Options.scale(self) -> Scale? {
 fn is_one_file(keep: Path, out: Path) -> Bool {
   if keep.display() == out.display() { return true }
   if io.stat(keep) is not none or io.stat(out) is not none { return io.is_same_file(keep, out) }
-  (first, second) = (file_details.resolve_link(keep), file_details.resolve_link(out))
+
+  // A link that can't be followed gets a better message when it's used.
+  (first, second) = (
+    file_details.resolve_link(keep),
+    file_details.resolve_link(out),
+  ) catch io.Error { reason: :denied, .. } {
+    return false
+  }
+
   io.is_within(first, second) and io.is_within(second, first)
 }
 
