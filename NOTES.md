@@ -1,7 +1,7 @@
 # Notes
 
 ## Open questions about the spec
-- What should become of a triangle when `--unit` rounds two of its corners to one point? The ticket has the triangles use the merged point, which would give a line such as `f 7 7 9` and break rule 2. So that triangle, which has no area left, is left out of the file.
+- Does rule 18 cover a link that holds a bookmark back, and passes none of it on for a minute or more? The server closes a connection that's silent for that long, and the ticket leaves the server as it is. So the rule is taken to mean a link that keeps passing bytes on, however many it has taken in.
 
 ## Rules that must always hold
 1. I'm never sent a refinement before those that it depends on, or one that I already hold.
