@@ -2,6 +2,7 @@
 // and then another beside that.
 import ./mesh { Coordinate, Mesh, Point }
 import ./patch { Face, Patch, Vertex }
+import ./wire { Summary, edition_of }
 
 pub fn point(x: Coordinate, y: Coordinate, z: Coordinate) -> Point { Point { x, y, z } }
 
@@ -40,6 +41,15 @@ pub fn gem_patches() -> List<Patch> {
     Patch { number: 1, needs: [0], vertices: [vertices[0]], faces: first },
     Patch { number: 2, needs: [0, 1], vertices: [vertices[5]], faces: second },
   ]
+}
+
+pub const gem_summary = Summary {
+  name: "gem",
+  point_count: 6,
+  triangle_count: 8,
+  patch_count: 3,
+  digest: gem().digest(),
+  edition: edition_of(gem_patches()),
 }
 
 // Each triangle uses the last points, which a search from the front would find last.

@@ -1,17 +1,8 @@
 import io
 import system { FakeDisk }
-import /share/samples { gem, gem_patches }
+import /share/samples { gem, gem_patches, gem_summary }
 import /share/wire { edition_of }
 import ./kept_file { KeptFile }
-
-const summary = Summary {
-  name: "gem",
-  point_count: 6,
-  triangle_count: 8,
-  patch_count: 3,
-  digest: gem().digest(),
-  edition: edition_of(gem_patches()),
-}
 
 fn saved_batch(patches: [Patch], number: u32) -> List<u8> {
   batch = Batch { number, missing_count: 2 - number, patches: [patches[number]] }
@@ -20,7 +11,7 @@ fn saved_batch(patches: [Patch], number: u32) -> List<u8> {
 
 // The journal of the gem, after this many batches of one refinement.
 fn gem_journal(batch_count: Int) -> List<u8> {
-  var bytes = start_bytes(summary, gem_patches()[0])
+  var bytes = start_bytes(gem_summary, gem_patches()[0])
   for number in 1..=batch_count { bytes += saved_batch(gem_patches(), u32(number)) }
   bytes
 }
@@ -28,7 +19,7 @@ fn gem_journal(batch_count: Int) -> List<u8> {
 fn expect_batches(bytes: [u8], count: Int) {
   contents = replay(bytes) else panic("the rough shape is sound")
   expect contents.size == gem_journal(count).size and contents.progress.last_batch == count
-  expect contents.progress.summary == summary and contents.progress.refinement_count() == count
+  expect contents.progress.summary == gem_summary and contents.progress.refinement_count() == count
   expect contents.progress.checked_mesh().points.size == 4 + count
 }
 
@@ -71,7 +62,7 @@ test "nothing is used from a batch that's repeated, out of turn or partly wrong,
     Batch { number: 1, missing_count: 1, patches: [second] },
     Batch { number: 1, missing_count: 0, patches: [first, first] },
   )
-  bad = batch_bytes(summary.edition, batch)
+  bad = batch_bytes(gem_summary.edition, batch)
   expect_batches(gem_journal(0) + bad + saved_batch(gem_patches(), 1), 0)
 }
 

@@ -4,20 +4,11 @@ import server/scenarios { HostProcess, listen_at, main_host, write_bytes }
 import /share/bitmap
 import /share/frame
 import /share/patch { Patch }
-import /share/samples { gem, gem_patches }
+import /share/samples { gem, gem_patches, gem_summary }
 import /share/wire { Batch, Bookmark, Refusal, Reply, Request, Summary, View, edition_of }
 
 const command = "--server 127.0.0.1:9000 --model gem --look 1,-2,3 --batch-size 1"
 const next = Request.next(Point { x: 1, y: -2, z: 3 }, 1)
-
-const summary = Summary {
-  name: "gem",
-  point_count: 6,
-  triangle_count: 8,
-  patch_count: 3,
-  digest: gem().digest(),
-  edition: edition_of(gem_patches()),
-}
 
 const gem_obj = "v 3 3 -3\nv 0 0 0\nv 9 0 0\nv 0 9 0\nv 0 0 9\nv 5 1 -3\n"
   + "f 6 3 2\nf 2 3 5\nf 3 4 5\nf 4 2 5\nf 1 2 4\nf 1 4 3\nf 6 1 3\nf 6 2 1\n"
@@ -35,7 +26,7 @@ fn exchange(bytes: [u8], request: Request) {
 
 fn send_up_to_first_batch() {
   exchange([], :open("gem"))
-  exchange(framed(:rough(summary, gem_patches()[0])), next)
+  exchange(framed(:rough(gem_summary, gem_patches()[0])), next)
   exchange(batch(1, gem_patches()[1]), next)
 }
 
@@ -47,7 +38,7 @@ fn resume_request(about: Summary, last_batch: u32) -> Request {
 // Expects the collector to come back for the last refinement, and then to print the gem.
 fn expect_resume_after_first_batch(collector: HostProcess) {
   listen_at("gallery", 9000)
-  exchange([], resume_request(summary, 1))
+  exchange([], resume_request(gem_summary, 1))
   exchange(framed(:resumed(1)), next)
   _ = write_bytes("gallery", batch(2, gem_patches()[2]), 1s)
   expect collector.wait_for_exit(1m) == 0 and collector.stdout() == gem_obj
@@ -131,7 +122,7 @@ fn long_gem_patches() -> List<Patch> {
 test "any number of breaks is survived, if one try in every 32 brings some detail" with scenarios {
   scenarios.run(main, autostart: false, () => {
     patches = long_gem_patches()
-    about = Summary { ..summary, patch_count: 21, edition: edition_of(patches) }
+    about = Summary { ..gem_summary, patch_count: 21, edition: edition_of(patches) }
     listen_at("gallery", 9000)
     collector = main_host().start_command(command)
     exchange([], :open("gem"))
@@ -162,7 +153,7 @@ test "it gives up after 32 tries in a row that bring no detail" with scenarios {
 
     for _ in 0..32 {
       listen_at("gallery", 9000)
-      exchange([], resume_request(summary, 1))
+      exchange([], resume_request(gem_summary, 1))
       exchange(framed(:resumed(1)), next)
     }
 
@@ -195,7 +186,7 @@ test "a model's name can't add a line to the list, or control the terminal" with
       ("\u{1b}[2Jgem", `\u{1b}[2Jgem`),
       ("gem\nhead", `gem\u{a}head`),
     )
-    _ = write_bytes("gallery", framed(:catalog([Summary { ..summary, name }])), 1s)
+    _ = write_bytes("gallery", framed(:catalog([Summary { ..gem_summary, name }])), 1s)
     expect collector.wait_for_exit(1m) == 0
     expect collector.stdout() == "{shown}: 6 points, 8 triangles\n"
   })
@@ -208,7 +199,7 @@ test "a view only ends well if the server is right about what's missing" with sc
     listen_at("gallery", 9000)
     collector = main_host().start_command("{command} --sharpness 5")
     exchange([], :open("gem"))
-    exchange(framed(:rough(summary, gem_patches()[0])), :sharpen(view, 1))
+    exchange(framed(:rough(gem_summary, gem_patches()[0])), :sharpen(view, 1))
     exchange(batch(1, gem_patches()[1]), :sharpen(view, 1))
 
     (reply, exit_code, point_count) =
@@ -220,7 +211,7 @@ test "a view only ends well if the server is right about what's missing" with sc
 }
 
 // A model with as many patches as the largest. The test holds its rough shape and one refinement.
-const large = Summary { ..summary, patch_count: 2_000_000 }
+const large = Summary { ..gem_summary, patch_count: 2_000_000 }
 
 // Breaks the connection after refinement `number`, which decides how long the bookmark is. Returns
 // the size of that request, just as it has been sent on a new connection.

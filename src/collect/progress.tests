@@ -1,4 +1,4 @@
-import /share/samples { gem, gem_patches, large_patch }
+import /share/samples { gem_patches, gem_summary, large_patch }
 
 // Work that grew with the product of any two of these sizes would run out of a test's steps.
 const huge = 400_000
@@ -29,15 +29,7 @@ test "replies are taken quickly, however long each of their lists is" {
 
 test "a quote can't be for more than is missing, or vouch for a wrong copy" {
   is_right = each(true, false)
-  summary = Summary {
-    name: "gem",
-    point_count: 6,
-    triangle_count: 8,
-    patch_count: 3,
-    digest: if is_right { gem().digest() } else { [0; 32] },
-    edition: [0; 32],
-  }
-
+  summary = if is_right { gem_summary } else { Summary { ..gem_summary, digest: [0; 32] } }
   var progress = Progress.open("gem", summary, gem_patches()[0])
   expect progress.checked_quote(:quoted(2)) == 2
   expect progress.checked_quote(each(Reply.quoted(3), Reply.sharp(2))) fails _
