@@ -7,9 +7,9 @@ import server/scenarios {
 import /share/bitmap
 import /share/frame
 import /share/mesh { Mesh, Point }
-import /share/replica { Replica }
 import /share/shapes { is_closed }
 import /share/wire { Batch, BatchLimit, Bookmark, Refusal, Reply, Request, Summary, View }
+import /test/viewer { Viewer }
 import ./collect/main as collector
 import ./studio { Model }
 
@@ -48,13 +48,7 @@ fn expect_refusal(connection: Str, bytes: [u8], refusal: Refusal) {
 
 fn original(model: Model) -> Mesh { model.scan(1_000) }
 
-// Opens a model, and returns its summary and a copy that holds the rough shape.
-fn open(connection: Str, model: Model) -> (Summary, Replica) {
-  :rough(summary, patch) = ask(connection, :open(model.name)) else panic("no rough shape")
-  var replica = Replica(summary.patch_count, summary.point_count, summary.triangle_count)
-  replica.apply(patch)
-  (summary, replica)
-}
+fn open(connection: Str, model: Model) -> Viewer { Viewer(ask(connection, :open(model.name))) }
 
 test "the catalog lists each model" with scenarios {
   with_server(() => {
@@ -68,9 +62,9 @@ test "the catalog lists each model" with scenarios {
 test "opening a model sends its rough shape" with scenarios {
   with_server(() => {
     for model in Model.all {
-      (summary, replica) = open("ann", model)
-      rough = replica.to_mesh()
-      expect summary.name == model.name and rough.points.size == 300
+      viewer = open("ann", model)
+      rough = viewer.mesh()
+      expect viewer.summary.name == model.name and rough.points.size == 300
       expect is_closed(rough.triangles)
       expect Set.of(original(model).points).has_all(Set.of(rough.points))
     }
@@ -79,12 +73,9 @@ test "opening a model sends its rough shape" with scenarios {
   })
 }
 
-// Asks for a batch and applies it, which checks each of its patches.
-fn refine(connection: Str, edit replica: Replica, focus: Point, limit: BatchLimit) -> Batch {
-  :batch(batch) = ask(connection, :next(focus, limit)) else panic("no batch")
-  for patch in batch.patches { replica.apply(patch) }
-  expect batch.missing_count == replica.patch_count - replica.held.count()
-  expect is_closed(replica.to_mesh().triangles)
+fn refine(connection: Str, edit viewer: Viewer, focus: Point, limit: BatchLimit) -> Batch {
+  batch = viewer.add(ask(connection, :next(focus, limit)))
+  expect is_closed(viewer.mesh().triangles)
   batch
 }
 
@@ -94,11 +85,11 @@ const crown = Point { x: 0, y: 430_000, z: 0 }
 test "numbered batches end with the original" with scenarios {
   with_server(() => {
     for model in Model.all {
-      var replica = open("ann", model).1
-      batches = [nose, crown, nose, crown].map(focus => refine("ann", edit replica, focus, 50))
+      var viewer = open("ann", model)
+      batches = [nose, crown, nose, crown].map(focus => refine("ann", edit viewer, focus, 50))
       expect batches.map(batch => batch.number) == [1, 2, 3, 4]
       expect batches[..3].all(batch => batch.patches.size == 50)
-      expect replica.to_mesh() == original(model)
+      expect viewer.mesh() == original(model)
       expect ask("ann", :next(nose, 1)) == :complete
     }
   })
@@ -107,9 +98,9 @@ test "numbered batches end with the original" with scenarios {
 test "the part that a collector looks at is sharpened first" with scenarios {
   with_server(() => {
     for (focus, elsewhere) in [(nose, crown), (crown, nose)] {
-      var replica = open("ann", :head).1
-      _ = refine("ann", edit replica, focus, 30)
-      held = Set.of(replica.to_mesh().points)
+      var viewer = open("ann", :head)
+      _ = refine("ann", edit viewer, focus, 30)
+      held = Set.of(viewer.mesh().points)
       missing = original(:head).points.filter(point => not held.has(point))
       expect missing.all(point => point.distance_squared(focus) > 200_000.pow(2))
       expect missing.any(point => point.distance_squared(elsewhere) < 150_000.pow(2))
@@ -120,12 +111,12 @@ test "the part that a collector looks at is sharpened first" with scenarios {
 test "collectors who download at the same time each get the original" with scenarios {
   with_server(() => {
     meshes = simulate(only: [], () => tasks.map_index(3, i => {
-      var replica = open("collector-{i}", :head).1
+      var viewer = open("collector-{i}", :head)
       for _ in 0..2 {
-        _ = refine("collector-{i}", edit replica, [nose, crown][i % 2], 100 + i)
+        _ = refine("collector-{i}", edit viewer, [nose, crown][i % 2], 100 + i)
       }
 
-      replica.to_mesh()
+      viewer.mesh()
     }))
 
     expect meshes == List.filled(3, original(:head))
@@ -157,21 +148,19 @@ test "a batch needs an open model, a size that's in range and a point that's in 
 
 test "a view gets the refinements that were quoted, and is then sharp" with scenarios {
   with_server(() => {
-    var replica = open("ann", :head).1
+    var viewer = open("ann", :head)
     view = View { focus: nose, sharpness: 3 }
     :quoted(count) = ask("ann", :quote(view)) else panic("no quote")
     expect 20 < count <= 40 and ask("ann", :quote(view)) == :quoted(count)
     for (number, size) in [(1, 20), (2, Int(count) - 20)] {
-      :batch(batch) = ask("ann", :sharpen(view, 20)) else panic("no batch")
-      for patch in batch.patches { replica.apply(patch) }
+      batch = viewer.add(ask("ann", :sharpen(view, 20)))
       expect batch.number == number and batch.patches.size == size
-      expect batch.missing_count == replica.patch_count - replica.held.count()
     }
 
     for _ in 0..2 { expect ask("ann", :sharpen(view, 20)) == :sharp(188 - count) }
     expect ask("ann", :quote(view)) == :quoted(0)
-    expect refine("ann", edit replica, crown, 4096).number == 3
-    expect replica.to_mesh() == original(:head)
+    expect refine("ann", edit viewer, crown, 4096).number == 3
+    expect viewer.mesh() == original(:head)
     expect ask("ann", :sharpen(view, 20)) == :complete and ask("ann", :quote(view)) == :quoted(0)
 
     _ = open("ann", :head)
@@ -221,19 +210,13 @@ test "a view needs an open model, and a sharpness and a limit that are in range"
   })
 }
 
-fn bookmark(summary: Summary, replica: Replica, last_batch: u32) -> Bookmark {
-  held = bitmap.encode(replica.held)
-  Bookmark { name: summary.name, edition: summary.edition, last_batch, held }
-}
-
 type Break = dropped_connection | crash | shutdown
 
 test "a broken download resumes from the detail that's held" with scenarios {
   with_server(() => {
-    (summary, rough) = open("ann", :knot)
-    var replica = rough
+    var viewer = open("ann", :knot)
     whole_batches = each(0, 1, 3)
-    for _ in 0..whole_batches { _ = refine("ann", edit replica, nose, 40) }
+    for _ in 0..whole_batches { _ = refine("ann", edit viewer, nose, 40) }
 
     // The server sends another batch, which never arrives.
     _ = ask("ann", :next(crown, 40))
@@ -250,20 +233,18 @@ test "a broken download resumes from the detail that's held" with scenarios {
     }
 
     close("ann")
-    expect ask("ann", :resume(bookmark(summary, replica, u32(whole_batches))))
-      == :resumed(u32(197 - 40 * whole_batches))
-    expect refine("ann", edit replica, crown, 4096).number == whole_batches + 1
-    expect replica.to_mesh() == original(:knot)
+    expect ask("ann", :resume(viewer.bookmark())) == :resumed(u32(197 - 40 * whole_batches))
+    expect refine("ann", edit viewer, crown, 4096).number == whole_batches + 1
+    expect viewer.mesh() == original(:knot)
 
-    expect ask("bob", :resume(bookmark(summary, replica, 4))) == :resumed(0)
+    expect ask("bob", :resume(Bookmark { ..viewer.bookmark(), last_batch: 4 })) == :resumed(0)
     expect ask("bob", :next(nose, 1)) == :complete
   })
 }
 
 test "a bookmark that no download could have left is refused" with scenarios {
   with_server(() => {
-    (summary, rough) = open("ann", :head)
-    good = bookmark(summary, rough, 0)
+    good = open("ann", :head).bookmark()
     cases = [
       (Bookmark { ..good, name: "venus" }, Refusal.unknown_model),
       (Bookmark { ..good, name: "urchin" }, Refusal.other_edition),
@@ -281,10 +262,10 @@ test "a bookmark that no download could have left is refused" with scenarios {
 test "detail from before the model changed is refused" with scenarios {
   scenarios.run(main, autostart: false, () => {
     start(["--listen", "127.0.0.1:8090", "--triangles", "1000"])
-    (summary, rough) = open("ann", :head)
+    bookmark = open("ann", :head).bookmark()
     send_sigterm()
     start(["--listen", "127.0.0.1:8090", "--triangles", "1200"])
-    expect_refusal("bob", framed(:resume(bookmark(summary, rough, 0))), :other_edition)
+    expect_refusal("bob", framed(:resume(bookmark)), :other_edition)
   })
 }
 
@@ -412,10 +393,10 @@ test "a full server says that it's busy, and the collector gets its turn later" 
 
 test "an unfinished model is written just as a viewer would hold it" with scenarios {
   with_server_and_collector(() => {
-    var replica = open("ann", :head).1
-    for _ in 0..2 { _ = refine("ann", edit replica, nose, 10) }
+    var viewer = open("ann", :head)
+    for _ in 0..2 { _ = refine("ann", edit viewer, nose, 10) }
     expect collect("--model head --look 0,-50000,400000 --batches 2 --batch-size 10").stdout
-      == obj_of(replica.to_mesh())
+      == obj_of(viewer.mesh())
   })
 }
 

@@ -5,11 +5,10 @@ import net
 import random
 import settings
 import tasks
-import /share/bitmap
 import /share/mesh { Point, max_triangles }
-import /share/replica { Replica }
-import /share/wire { Bookmark, max_batch_size }
+import /share/wire { Reply, Request, max_batch_size }
 import ./harness { ask, collect, collect_command, ensure, with_connection, with_server }
+import ./viewer { Viewer }
 
 fn main() {
   port = settings.port("PORT") else panic("PORT isn't set")
@@ -28,40 +27,23 @@ fn main() {
 // Looks somewhere else for each batch, and resumes on a new connection after every 40.
 fn download(port: net.Port, name: Str, seed: Int) {
   var rng = random.new(seed)
-  :rough(summary, rough) = with_connection(
-    port,
-    (edit connection) => ask(edit connection, :open(name)),
-  ) else panic("no rough shape")
-  var replica = Replica(summary.patch_count, summary.point_count, summary.triangle_count)
-  replica.apply(rough)
-
-  var last_batch: u32 = 0, is_complete = false
-  while not is_complete {
-    held = bitmap.encode(replica.held)
-    bookmark = Bookmark { name, edition: summary.edition, last_batch, held }
+  var viewer = Viewer(ask_once(port, :open(name)))
+  while viewer.missing_count() > 0 {
     with_connection(port, (edit connection) => {
-      if ask(edit connection, :resume(bookmark)) is not :resumed(_) { panic("it didn't resume") }
+      ensure(ask(edit connection, :resume(viewer.bookmark())) is :resumed(_), "it resumes")
       for _ in 0..40 {
-        :batch(batch) =
-          ask(edit connection, :next(somewhere(edit rng), max_batch_size)) else panic("no batch")
-        if batch.number != last_batch + 1 { panic("a batch has the wrong number") }
-        for patch in batch.patches { replica.apply(patch) }
-        (last_batch, is_complete) = (batch.number, batch.missing_count == 0)
-        if is_complete { break }
+        batch = viewer.add(ask(edit connection, :next(somewhere(edit rng), max_batch_size)))
+        if batch.missing_count == 0 { break }
       }
     })
   }
 
-  finished = Bookmark {
-    name,
-    edition: summary.edition,
-    last_batch,
-    held: bitmap.encode(replica.held),
-  }
+  ensure(ask_once(port, :resume(viewer.bookmark())) == :resumed(0), "a finished download resumes")
+  ensure(viewer.summary.name == name and viewer.has_original(), "it ends with the original")
+}
 
-  reply = with_connection(port, (edit connection) => ask(edit connection, :resume(finished)))
-  if reply != :resumed(0) { panic("a finished download didn't resume") }
-  if replica.to_mesh().digest() != summary.digest { panic("the download isn't the original") }
+fn ask_once(port: net.Port, request: Request) -> Reply {
+  with_connection(port, (edit connection) => ask(edit connection, request))
 }
 
 fn somewhere(edit rng: random.Rng) -> Point {

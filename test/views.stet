@@ -4,11 +4,11 @@ import net
 import settings
 import server/listener { Connection }
 import /share/mesh { Point }
-import /share/replica { Replica }
 import /share/wire { Batch, Request, Summary, View }
 import ./harness {
   Traffic, ask, collect, collect_over, ensure, sound, with_connection, with_server,
 }
+import ./viewer { Viewer }
 
 const front = "--model head --look 0,0,1500000"
 const eye = "--model head --look 90000,50000,300000"
@@ -26,33 +26,20 @@ fn main() {
   })
 }
 
-fn open_head(edit connection: Connection) -> (Summary, Replica) {
-  :rough(summary, rough) = ask(edit connection, :open("head")) else panic("no rough shape")
-  var replica = Replica(summary.patch_count, summary.point_count, summary.triangle_count)
-  replica.apply(rough)
-  (summary, replica)
-}
-
-fn refine(edit connection: Connection, edit replica: Replica, request: Request) -> Batch {
-  :batch(batch) = ask(edit connection, request) else panic("no batch")
-  for patch in batch.patches { replica.apply(patch) }
-  batch
-}
-
 fn check_requests(edit connection: Connection) {
   view = View { focus: Point { x: 0, y: 0, z: 1_500_000 }, sharpness: 100 }
-  (summary, rough) = open_head(edit connection)
+  var viewer = Viewer(ask(edit connection, :open("head")))
   ensure(ask(edit connection, :quote(view)) == :quoted(20_947), "the front is quoted")
 
-  var replica = rough, wanted_count = 0
+  var wanted_count = 0
   for number in 1..=6 {
-    batch = refine(edit connection, edit replica, :sharpen(view, 4096))
+    batch = viewer.add(ask(edit connection, :sharpen(view, 4096)))
     size = if number < 6 { 4096 } else { 467 }
     ensure(batch.number == number and batch.patches.size == size, "batch {number} has {size}")
     wanted_count += batch.patches.count(patch => {
       own = patch.vertices[0].point
       patch.faces.any(face => face.corners.any(id => {
-        corner = replica.points[id] else panic("each corner is held")
+        corner = viewer.replica.points[id] else panic("each corner is held")
         own.distance_squared(view.focus) < 100 * 100 * own.distance_squared(corner)
       }))
     })
@@ -62,11 +49,11 @@ fn check_requests(edit connection: Connection) {
   ensure(ask(edit connection, :sharpen(view, 4096)) == :sharp(228_451), "the view is sharp")
   ensure(ask(edit connection, :quote(view)) == :quoted(0), "a sharp view costs nothing")
   for number in 7..=62 {
-    batch = refine(edit connection, edit replica, :next(view.focus, 4096))
+    batch = viewer.add(ask(edit connection, :next(view.focus, 4096)))
     ensure(batch.number == number, "N carries on from there")
   }
 
-  ensure(replica.to_mesh().digest() == summary.digest, "it ends with the original")
+  ensure(viewer.has_original(), "it ends with the original")
   ensure(ask(edit connection, :sharpen(view, 4096)) == :complete, "nothing is missing")
 }
 
@@ -75,9 +62,9 @@ fn check_rounding(edit connection: Connection) {
   exact = View { focus: Point { x: 56_493_807, y: 171_866_957, z: 102_380_723 }, sharpness: 1_000 }
   nearer = Point { ..exact.focus, x: exact.focus.x - 1 }
   for view in [View { ..exact, sharpness: 1_001 }, View { ..exact, focus: nearer }] {
-    var replica = open_head(edit connection).1
+    var viewer = Viewer(ask(edit connection, :open("head")))
     ensure(ask(edit connection, :sharpen(exact, 4096)) == :sharp(249_398), "nothing is wanted")
-    batch = refine(edit connection, edit replica, :sharpen(view, 4096))
+    batch = viewer.add(ask(edit connection, :sharpen(view, 4096)))
     ensure(batch.number == 1 and batch.patches.map(patch => patch.number) == [63], "63 comes alone")
   }
 }
