@@ -1,5 +1,5 @@
 import ./samples { face, gem, gem_patches, large_patch, point }
-import ./shapes { is_closed }
+import /test/shapes { is_closed }
 
 fn rough_gem() -> Replica {
   var replica = Replica(3, 6, 8)

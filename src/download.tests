@@ -2,7 +2,7 @@ import random
 import /share/patch { Patch }
 import /share/replica { Replica }
 import /share/samples { point }
-import /share/shapes { is_closed }
+import /test/shapes { is_closed }
 import ./studio { Model }
 import ./views { quote }
 

@@ -7,8 +7,8 @@ import server/scenarios {
 import /share/bitmap
 import /share/frame
 import /share/mesh { Mesh, Point }
-import /share/shapes { is_closed }
 import /share/wire { Batch, BatchLimit, Bookmark, Refusal, Reply, Request, Summary, View }
+import /test/shapes { is_closed }
 import /test/viewer { Viewer }
 import ./collect/main as collector
 import ./studio { Model }

@@ -1,6 +1,6 @@
 import /share/replica { Replica }
 import /share/samples { gem, point }
-import /share/shapes { is_closed, volume }
+import /test/shapes { is_closed, volume }
 import ./sculpture { Sculpture }
 import ./studio { Model }
 

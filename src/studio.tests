@@ -1,4 +1,4 @@
-import /share/shapes { is_closed, volume }
+import /test/shapes { is_closed, volume }
 
 test "a scan is a closed surface that faces outward, with about as many triangles as were asked for" {
   detail = each(1_000, 1_279, 20_000)

@@ -5,6 +5,7 @@ import tasks
 import unix
 import server/listener { Connection }
 import /share/frame
+import /share/mesh { Triangle }
 import /share/wire { Reply, Request }
 
 // The capacity of a connection that's never cut.
@@ -75,6 +76,17 @@ pub fn Run.model(self) -> Text {
 
 // The numbers of points and triangles.
 pub fn Run.counts(self) -> (Int, Int) { (@model().count("v "), @model().count("f ")) }
+
+// The corners are numbered from 1, as they're written.
+pub fn Run.triangles(self) -> List<Triangle> {
+  @model().lines().filter_map(line => parse_triangle(try line.strip_prefix("f ")))
+}
+
+fn parse_triangle(text: Str) -> Triangle {
+  [a, b, c] = text.words().map(word => u32(word.to_int() else panic("it's a number")))
+    else panic("a triangle has three corners")
+  [a, b, c]
+}
 
 pub fn link_port(port: net.Port) -> net.Port {
   net.Port.of(port.number() + 1) else panic("there's a next port")

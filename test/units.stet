@@ -1,4 +1,5 @@
 // Checks --unit and --decimals with the built programs, on the default head.
+import arrays
 import io
 import net
 import settings
@@ -21,20 +22,14 @@ fn main() {
 // Lines are numbered from 1.
 fn has_line(run: Run, number: Int, text: Str) -> Bool { run.model().lines()[number - 1] == text }
 
-fn triangles_in(run: Run) -> List<List<Int>> {
-  run.model().lines().filter_map(line => {
-    (try line.strip_prefix("f ")).words().map(word => word.to_int() else panic("it's a number"))
-  })
-}
-
 fn check_unrounded(port: net.Port) {
   mm = collect(port, "{rough} --unit mm")
   ensure(mm.counts() == (300, 596) and has_line(mm, 1, "v 224.646 57.142 -248.333"), "it's in mm")
   m = collect(port, "{rough} --unit m")
   ensure(has_line(m, 1, "v 0.224646 0.057142 -0.248333"), "it's in meters")
   ensure(has_line(m, 55, "v -0.008492 -0.156616 0.326050"), "zeros are written at both ends")
-  triangles = triangles_in(collect(port, rough))
-  ensure(triangles_in(mm) == triangles and triangles_in(m) == triangles, "no triangle changes")
+  triangles = collect(port, rough).triangles()
+  ensure(mm.triangles() == triangles and m.triangles() == triangles, "no triangle changes")
 }
 
 fn check_rounded(port: net.Port) {
@@ -62,13 +57,13 @@ fn check_merged(port: net.Port) {
   run = collect(port, "{crown} --unit m --decimals 2")
   ensure(run.counts() == (347, 692) and has_line(run, 161, "v 0.00 0.40 0.11"), "the first stays")
   ensure(run.model().count("v 0.00 0.40 0.11\n") == 1, "it's written once")
-  renumbered = triangles_in(exact).map(corners => corners.map(number => match number {
+  renumbered = exact.triangles().map(corners => arrays.map(corners, number => match number {
     1..=170 => number
     171 => 161
     else => number - 1
   }))
 
-  ensure(triangles_in(run) == renumbered, "the triangles use the first")
+  ensure(run.triangles() == renumbered, "the triangles use the first")
 }
 
 // Here neighbors merge, which none do in the checks above.
@@ -77,7 +72,7 @@ fn check_flattened(port: net.Port) {
   (point_count, triangle_count) = run.counts()
   ensure(0 < triangle_count < 499_392, "some triangles are left out")
   ensure(Set.of(run.model().lines()[..point_count]).size == point_count, "no point comes twice")
-  for corners in triangles_in(run) {
+  for corners in run.triangles() {
     is_held = corners.all(number => 1 <= number <= point_count)
     ensure(is_held and Set.of(corners).size == 3, "each triangle has three distinct points")
   }

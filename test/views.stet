@@ -4,10 +4,11 @@ import net
 import settings
 import server/listener { Connection }
 import /share/mesh { Point }
-import /share/wire { Batch, Request, Summary, View }
+import /share/wire { View }
 import ./harness {
   Traffic, ask, collect, collect_over, ensure, sound, with_connection, with_server,
 }
+import ./shapes { is_closed }
 import ./viewer { Viewer }
 
 const front = "--model head --look 0,0,1500000"
@@ -72,23 +73,13 @@ fn check_rounding(edit connection: Connection) {
 fn check_front(port: net.Port) {
   arguments = "{front} --sharpness 100"
   run = collect(port, arguments)
-  ensure(run.counts() == (21_247, 42_490) and has_no_holes(run.model()), "the front is sharp")
+  ensure(run.counts() == (21_247, 42_490) and is_closed(run.triangles()), "the front is sharp")
   for more in ["--batch-size 7", "--batches 50"] {
     ensure(collect(port, "{arguments} {more}").model() == run.model(), "{more} changes nothing")
   }
 
   (cut, _) = collect_over(port, arguments, _ => 20_000)
   ensure(cut.model() == run.model(), "cuts don't change the shape")
-}
-
-fn has_no_holes(obj: Str) -> Bool {
-  var edges = Set<(Text, Text)>()
-  for line in obj.lines() {
-    ["f", a, b, c] = line.words().list() else continue
-    for (from, to) in [(a, b), (b, c), (c, a)] { edges.add(("{from}", "{to}")) }
-  }
-
-  edges.all(((from, to)) => edges.has((to, from)))
 }
 
 fn check_eye(port: net.Port) {

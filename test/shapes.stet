@@ -1,5 +1,5 @@
-// Measurements of meshes, for tests.
-import ./mesh { Point, Triangle }
+// Measurements of meshes, for tests and scripts.
+import /share/mesh { Point, Triangle }
 
 // Returns true if each edge is used once in each direction, so there's no hole or seam.
 pub fn is_closed(triangles: [Triangle]) -> Bool {

@@ -1,5 +1,4 @@
 // Checks the built programs on real sockets: the largest models, and many collectors at once.
-import exec
 import io
 import net
 import random
@@ -7,7 +6,7 @@ import settings
 import tasks
 import /share/mesh { Point, max_triangles }
 import /share/wire { Reply, Request, max_batch_size }
-import ./harness { ask, collect, collect_command, ensure, with_connection, with_server }
+import ./harness { ask, collect, ensure, with_connection, with_server }
 import ./viewer { Viewer }
 
 fn main() {
@@ -67,11 +66,6 @@ fn time_collector(port: net.Port, arguments: Str) -> Duration {
 }
 
 fn check_collector(port: net.Port, arguments: Str) {
-  :started(collector) = exec.start(
-    collect_command(port, "{arguments} --out model.obj"),
-    exec.Start { error: :inherit },
-  ) else panic("the collector didn't start")
-
-  if Exec.wait(collector) is not :exited(0) { panic("the collector failed") }
-  if io.read_text("model.obj").count("f ") != 3_995_148 { panic("the model isn't whole") }
+  _ = collect(port, "{arguments} --out model.obj").model()
+  ensure(io.read_text("model.obj").count("f ") == 3_995_148, "the model is whole")
 }
