@@ -3,7 +3,7 @@ import file_details
 import io
 import system
 import server/scenarios { main_host, read_file, read_file_bytes, run_command, write_file }
-import ./link { collect, with_collector }
+import ./helpers { collect, with_collector }
 
 test "a quote is printed, and neither creates nor changes --out" with scenarios {
   with_collector(() => {

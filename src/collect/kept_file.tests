@@ -5,7 +5,7 @@ import server/scenarios {
 import /share/bitmap
 import /share/mesh { Point }
 import /src/gallery { Exhibit }
-import ./link {
+import ./helpers {
   Run, collect, collect_over, head, serve_connection, sound, start_collector, with_collector,
 }
 

@@ -1,6 +1,6 @@
 import server/scenarios { read_file, read_file_bytes, run_command }
 import /share/mesh { max_coordinate }
-import ./link { collect, collect_over, head, sound, with_collector }
+import ./helpers { collect, collect_over, head, sound, with_collector }
 
 fn written(unit: Unit, decimals: Int?, x: Coordinate, y: Coordinate, z: Coordinate) -> Text? {
   scale = try Scale.of(unit, decimals)

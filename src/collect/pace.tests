@@ -1,9 +1,9 @@
-// These tests download over links that keep breaking.
+// These tests check how many refinements are asked for at a time, over links that keep breaking.
 import server/scenarios
 import /share/frame
 import /share/mesh { Point }
 import /share/wire { Batch, BatchLimit, Reply }
-import ./link { collect, collect_over, head, sound, with_collector }
+import ./helpers { collect, collect_over, head, sound, with_collector }
 
 test "a link that never lasts for a whole batch still delivers the model" with scenarios {
   with_collector(() => {
