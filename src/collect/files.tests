@@ -2,8 +2,8 @@
 import file_details
 import io
 import system
-import server/scenarios { main_host, read_file, read_file_bytes, run_command, write_file }
-import ./helpers { collect, with_collector }
+import server/scenarios { main_host, read_file, read_file_bytes, write_file }
+import ./helpers { collect, collect_unanswered, with_collector }
 
 test "a quote is printed, and neither creates nor changes --out" with scenarios {
   with_collector(() => {
@@ -18,7 +18,7 @@ test "a quote is printed, and neither creates nor changes --out" with scenarios 
 test "--out needs a model" with scenarios {
   with_collector(() => {
     write_file("o", "mine")
-    run = run_command("--server 127.0.0.1:9000 --look 90000,50000,300000 --batches 1 --out o")
+    run = collect_unanswered("--look 90000,50000,300000 --batches 1 --out o")
     expect run.exit_code == 2 and run.stderr.contains("--out needs --model")
     expect run.stdout == "" and read_file("o") == "mine"
   })
@@ -73,7 +73,7 @@ test "however two paths lead to one file, they're refused without a change to th
     before = disk_changes()
     for keep in spellings {
       for out in spellings {
-        run = run_command("--server 127.0.0.1:9000 --model head --keep {keep} --out {out}")
+        run = collect_unanswered("--model head --keep {keep} --out {out}")
         expect run.exit_code == 2 and disk_changes() == before
       }
     }
@@ -159,7 +159,7 @@ test "wherever a shape can be saved, nothing changes there until it has come" wi
       ("to-folder/new", "folder/new"),
     )
     before = listing()
-    run = run_command("--server 127.0.0.1:9000 --model head --out {out}")
+    run = collect_unanswered("--model head --out {out}")
     expect run.exit_code == 1 and run.stderr.count("trying again") == 7 and listing() == before
     expect collect("--keep k --out {out}").exit_code == 0 and read_file(file) == collect("").stdout
   })

@@ -1,5 +1,5 @@
-// Runs the collector in a scene, over a link that can break. The answers are the real server's.
-import server/scenarios { HostProcess, listen_at, main_host, write_bytes }
+// The scenes in which the collector's tests run it.
+import server/scenarios { CommandResult, HostProcess, listen_at, main_host, write_bytes }
 import /share/frame
 import /share/wire { Reply, Request }
 import /src/gallery { Exhibit }
@@ -12,6 +12,28 @@ pub const head = Exhibit(:head, 1_000)  // It has 300 points at first, and 188 r
 pub const sound = Int.max_value()
 
 pub fn with_collector(scene: fn()) { scenarios.run(main.main, autostart: false, scene) }
+
+// Runs it with nobody to answer.
+pub fn collect_unanswered(arguments: Str) -> CommandResult {
+  main_host().run_command("--server 127.0.0.1:9000 {arguments}")
+}
+
+// The scene plays the server, on the connection that's named gallery.
+pub fn with_scripted_server(arguments: Str, scene: fn(HostProcess)) {
+  with_collector(() => scene(start_collector(arguments)))
+}
+
+pub fn start_collector(arguments: Str) -> HostProcess {
+  listen_at("gallery", 9000)
+  main_host().start_command("--server 127.0.0.1:9000 {arguments}")
+}
+
+pub fn framed(reply: Reply) -> List<u8> { frame.wrap(reply.encode()) }
+
+// Sends bytes to the collector, and expects this request next.
+pub fn exchange(bytes: [u8], request: Request) {
+  expect write_bytes("gallery", bytes, 15s).bytes() == frame.wrap(request.encode())
+}
 
 pub data Run { exit_code: Int, stdout: Text, stderr: Text, requests: List<Request> }
 
@@ -26,9 +48,10 @@ pub fn Run.limits(self) -> List<Int> {
   })
 }
 
-// `capacity` says how many bytes of replies each connection brings, by its number from 0.
+// Answers as the real server would, over a link that can break. `capacity` says how many bytes of
+// replies each connection brings, by its number from 0.
 pub fn collect_over(exhibit: Exhibit, arguments: Str, capacity: fn(Int) -> Int) -> Run {
-  collector = start_collector(exhibit, arguments)
+  collector = start_collector("--model {exhibit.summary.name} {arguments}")
   var requests = List<Request>(), number = 0
   loop {
     requests += serve_connection(exhibit, capacity(number))
@@ -41,11 +64,6 @@ pub fn collect_over(exhibit: Exhibit, arguments: Str, capacity: fn(Int) -> Int) 
 }
 
 pub fn collect(arguments: Str) -> Run { collect_over(head, arguments, _ => sound) }
-
-pub fn start_collector(exhibit: Exhibit, arguments: Str) -> HostProcess {
-  listen_at("gallery", 9000)
-  main_host().start_command("--server 127.0.0.1:9000 --model {exhibit.summary.name} {arguments}")
-}
 
 // Answers until the collector hangs up or the capacity is used up, and returns the requests.
 pub fn serve_connection(exhibit: Exhibit, capacity: Int) -> List<Request> {

@@ -1,12 +1,11 @@
 // These tests run the collector with --keep, many times on one disk.
-import server/scenarios {
-  HostProcess, close, main_host, read_file, read_file_bytes, run_command, write_file,
-}
+import server/scenarios { HostProcess, close, main_host, read_file, read_file_bytes, write_file }
 import /share/bitmap
 import /share/mesh { Point }
 import /src/gallery { Exhibit }
 import ./helpers {
-  Run, collect, collect_over, head, serve_connection, sound, start_collector, with_collector,
+  Run, collect, collect_over, collect_unanswered, head, serve_connection, sound, start_collector,
+  with_collector,
 }
 
 fn kept_bytes() -> List<u8> { read_file_bytes("k") else panic("k exists") }
@@ -66,7 +65,7 @@ test "--keep needs a model, and a file other than --out" with scenarios {
     if each(true, false) { _ = collect("--keep k --batches 0") }
     before = read_file_bytes("k")
     for arguments in ["", "--model head --out k", "--model head --out ./k"] {
-      expect run_command("--server 127.0.0.1:9000 --keep k {arguments}").exit_code == 2
+      expect collect_unanswered("--keep k {arguments}").exit_code == 2
       expect read_file_bytes("k") == before
     }
   })
@@ -85,7 +84,7 @@ test "a bad view or quote changes no file" with scenarios {
       "--model head --sharpness 5 --quote --batches 0",
     )
     files = each("--out o", "--keep k --out o")
-    expect run_command("--server 127.0.0.1:9000 {files} {arguments}").exit_code == 2
+    expect collect_unanswered("{files} {arguments}").exit_code == 2
     expect read_file_bytes("k") is none and read_file_bytes("o") is none
   })
 }
@@ -210,7 +209,7 @@ test "a file whose first byte is zero is only empty if it ends within its rough 
 
 // Leaves a run waiting for the end of a batch, and returns how many refinements came before that.
 fn start_and_stall() -> (HostProcess, Int) {
-  collector = start_collector(head, "--keep k --batch-size 10")
+  collector = start_collector("--model head --keep k --batch-size 10")
   requests = serve_connection(head, 9_000)
   expect requests.size > 3
   (collector, 10 * (requests.size - 2))
@@ -231,7 +230,7 @@ test "a file that another run is using is left as it was" with scenarios {
     _ = start_and_stall()
     before = kept_bytes()
     for arguments in ["", "--batches 0"] {
-      run = run_command("--server 127.0.0.1:9000 --model head --keep k {arguments}")
+      run = collect_unanswered("--model head --keep k {arguments}")
       expect run.exit_code == 1 and run.stderr.contains("in use by another run")
       expect run.stdout == "" and kept_bytes() == before
     }

@@ -1,6 +1,6 @@
-import server/scenarios { read_file, read_file_bytes, run_command }
+import server/scenarios { read_file, read_file_bytes }
 import /share/mesh { max_coordinate }
-import ./helpers { collect, collect_over, head, sound, with_collector }
+import ./helpers { collect, collect_over, collect_unanswered, head, sound, with_collector }
 
 fn written(unit: Unit, decimals: Int?, x: Coordinate, y: Coordinate, z: Coordinate) -> Text? {
   scale = try Scale.of(unit, decimals)
@@ -111,7 +111,7 @@ test "a bad unit or decimals changes no file" with scenarios {
       "--unit m",
     )
     files = each("--out o", "--keep k --out o")
-    expect run_command("--server 127.0.0.1:9000 {files} {arguments}").exit_code == 2
+    expect collect_unanswered("{files} {arguments}").exit_code == 2
     expect read_file_bytes("k") is none and read_file_bytes("o") is none
   })
 }
