@@ -13,9 +13,9 @@ data Options is cli.Cli {
 }
 
 // The exit code is 2 for a bad option, and 1 for any other failure.
-fn main() { serve(talk.options) }
+pub fn main() { serve(talk.options) }
 
-fn serve(listener_options: listener.Options) {
+pub fn serve(listener_options: listener.Options) {
   Options { listen: address, triangles } = cli.read<Options>("gallery")
   exhibits = gallery.build(triangles)
   has_listened = listener.serve(

@@ -1,43 +1,15 @@
 // These tests run the real main on a simulated network and clock.
 import bitset { BitSet }
-import server/scenarios {
-  CommandResult, checkpoint, close, heal_network, host, kill, partition, start, send_sigterm, wait,
-  write_bytes,
-}
+import server/scenarios { checkpoint, close, kill, send_sigterm, start, write_bytes }
 import /share/bitmap
 import /share/frame
-import /share/mesh { Mesh, Point }
-import /share/wire { Batch, BatchLimit, Bookmark, Refusal, Reply, Request, Summary, View }
+import /share/wire { Batch, Bookmark, Refusal, Reply, Request, View }
 import /test/shapes { is_closed }
-import /test/viewer { Viewer }
-import ./collect/main as collector
+import ./helpers { Break, ask, crown, framed, nose, open, original, refine, replies_in }
 import ./studio { Model }
 
 fn with_server(scenario: fn()) {
   scenarios.run(main, settings: ["--listen", "127.0.0.1:8090", "--triangles", "1000"], scenario)
-}
-
-fn framed(request: Request) -> List<u8> { frame.wrap(request.encode()) }
-
-// Decodes bytes that have to be whole, undamaged frames.
-fn replies_in(bytes: [u8]) -> List<Reply> {
-  var replies = List<Reply>(), at = 0
-  while bytes.be32(at) is some(size) {
-    body = bytes[at + 4..at + 4 + size]
-    expect bytes[at..at + size + 8] == frame.wrap(body)
-    replies.push(Reply.decode(body))
-    at += size + 8
-  }
-
-  expect at == bytes.size
-  replies
-}
-
-// Sends a request on the named connection, which stays open, and returns the reply.
-fn ask(connection: Str, request: Request) -> Reply {
-  [reply] = replies_in(write_bytes(connection, framed(request), 1s).bytes())
-    else panic("a request gets one reply")
-  reply
 }
 
 fn expect_refusal(connection: Str, bytes: [u8], refusal: Refusal) {
@@ -45,10 +17,6 @@ fn expect_refusal(connection: Str, bytes: [u8], refusal: Refusal) {
   expect replies_in(answer.bytes()) == [:refused(refusal)]
   expect answer.is_closed()
 }
-
-fn original(model: Model) -> Mesh { model.scan(1_000) }
-
-fn open(connection: Str, model: Model) -> Viewer { Viewer(ask(connection, :open(model.name))) }
 
 test "the catalog lists each model" with scenarios {
   with_server(() => {
@@ -72,15 +40,6 @@ test "opening a model sends its rough shape" with scenarios {
     expect_refusal("ann", framed(:open("venus")), :unknown_model)
   })
 }
-
-fn refine(connection: Str, edit viewer: Viewer, focus: Point, limit: BatchLimit) -> Batch {
-  batch = viewer.add(ask(connection, :next(focus, limit)))
-  expect is_closed(viewer.mesh().triangles)
-  batch
-}
-
-const nose = Point { x: 0, y: -50_000, z: 400_000 }
-const crown = Point { x: 0, y: 430_000, z: 0 }
 
 test "numbered batches end with the original" with scenarios {
   with_server(() => {
@@ -210,8 +169,6 @@ test "a view needs an open model, and a sharpness and a limit that are in range"
   })
 }
 
-type Break = dropped_connection | crash | shutdown
-
 test "a broken download resumes from the detail that's held" with scenarios {
   with_server(() => {
     var viewer = open("ann", :knot)
@@ -314,194 +271,5 @@ test "a shutdown doesn't wait for an idle caller" with scenarios {
     expect since.exit_codes() == [0]
     elapsed_ms = checkpoint().at - since.at
     expect elapsed_ms < 1000
-  })
-}
-
-fn with_server_and_collector(scenario: fn()) {
-  settings: [Str] = ["--listen", "0.0.0.0:8090", "--triangles", "1000"]
-  scenarios.run(main, settings: settings, other_programs: _ => collector.main(), scenario)
-}
-
-fn collect(arguments: Str) -> CommandResult {
-  host("desk").run_command("--server server:8090 {arguments}", program: "collect")
-}
-
-fn obj_of(mesh: Mesh) -> Text {
-  points = mesh.points.map(point => "v {point.x} {point.y} {point.z}\n")
-  (points + mesh.triangles.map(([a, b, c]) => "f {a + 1} {b + 1} {c + 1}\n")).join("")
-}
-
-test "the collector lists the models, and downloads all or part of one" with scenarios {
-  with_server_and_collector(() => {
-    expect collect("").stdout.lines()[1] == "knot: 497 points, 994 triangles"
-    expect collect("--model head --batches 0").stdout.count("v ") == 300
-    expect collect("--model head --batches 2 --batch-size 10").stdout.count("v ") == 320
-    expect collect("--model head --look -9,0,9 --out head.obj").exit_code == 0
-    expect host("desk").read_file("head.obj") == obj_of(original(:head))
-    expect collect("--model venus").exit_code == 1
-    expect collect("--model head --look here").exit_code == 2
-  })
-}
-
-test "whatever happens to the server or the network for a while, the collector gets the original"
-    with scenarios {
-  with_server_and_collector(() => {
-    arguments = "--server server:8090 --model knot --batch-size 80"
-    download = simulate(() => {
-      started = host("desk").start_command(arguments, program: "collect")
-      wait(3s)
-      started
-    })
-
-    exit_code = download.wait_for_exit(10m)
-    if exit_code == 137 { return }                        // Its own machine went down.
-    if exit_code == 143 { return }                        // Its own machine was shut down.
-    if download.stderr().contains(`"standard output"`) {  // It couldn't print the model.
-      expect exit_code == 1
-    } else {
-      expect exit_code == 0 and download.stdout() == obj_of(original(:knot))
-    }
-  })
-}
-
-// A scene's server has no memory limit, so it would never be full by itself.
-fn serve_two_callers() -> u8 {
-  serve(listener.Options { ..talk.options, max_connections: 2 }) catch _ { return 1 }
-  0
-}
-
-test "a full server says that it's busy, and the collector gets its turn later" with scenarios {
-  settings: [Str] = ["--listen", "0.0.0.0:8090", "--triangles", "1000"]
-  scenarios.run(
-    serve_two_callers,
-    settings: settings,
-    other_programs: _ => collector.main(),
-    () => {
-      for caller in ["ann", "bob"] { _ = open(caller, :head) }
-      refusal = write_bytes("late", framed(:list), 10s)
-      expect replies_in(refusal.bytes()) == [:refused(:busy)] and refusal.is_closed()
-
-      download = host("desk").start_command("--server server:8090 --model head", program: "collect")
-      wait(6s)
-      close("ann")
-      expect download.wait_for_exit(1m) == 0 and download.stdout() == obj_of(original(:head))
-      expect download.stderr().contains("the server said busy")
-      expect ask("bob", :next(nose, 1)) is :batch(_)
-    },
-  )
-}
-
-test "an unfinished model is written just as a viewer would hold it" with scenarios {
-  with_server_and_collector(() => {
-    var viewer = open("ann", :head)
-    for _ in 0..2 { _ = refine("ann", edit viewer, nose, 10) }
-    expect collect("--model head --look 0,-50000,400000 --batches 2 --batch-size 10").stdout
-      == obj_of(viewer.mesh())
-  })
-}
-
-// An unfinished model has no digest to check, so only the edition keeps the two models apart.
-test "the collector writes nothing if the model changes during an unfinished download"
-    with scenarios {
-  with_server_and_collector(() => {
-    arguments = "--server server:8090 --model head --batch-size 1 --batches 150"
-    download = host("desk").start_command(arguments, program: "collect")
-    wait(20ms)
-    kill()
-    start(["--listen", "0.0.0.0:8090", "--triangles", "1200"])
-    expect download.wait_for_exit(10m) == 1 and download.stdout() == ""
-    expect download.stderr().contains("the server said other_edition")
-  })
-}
-
-// On two cores, the server takes this long to restart with the largest models.
-test "a download outlasts a slow restart" with scenarios {
-  with_server_and_collector(() => {
-    arguments = "--server server:8090 --model head --batch-size 1"
-    download = host("desk").start_command(arguments, program: "collect")
-    wait(20ms)
-    kill()
-    wait(28s)
-    start([])
-    expect download.wait_for_exit(1m) == 0 and download.stdout() == obj_of(original(:head))
-    expect download.stderr().contains("trying again")
-  })
-}
-
-test "a download outlasts any kind of break that's over within two minutes" with scenarios {
-  with_server_and_collector(() => {
-    arguments = "--server server:8090 --model head --batch-size 1"
-    download = host("desk").start_command(arguments, program: "collect")
-    wait(20ms)
-    kind = each(Break.all)
-    match kind {
-      :dropped_connection => partition([host("desk")])
-      :crash => kill()
-      :shutdown => send_sigterm()
-    }
-
-    wait(each(1s, 15s, 45s, 2m))
-    expect download.exit_code() is none
-    if kind is :dropped_connection { heal_network() } else { start([]) }
-    expect download.wait_for_exit(1m) == 0 and download.stdout() == obj_of(original(:head))
-  })
-}
-
-test "the list of models never goes to --out" with scenarios {
-  with_server_and_collector(() => {
-    run = collect("--out models.txt")
-    expect run.exit_code == 2 and run.stdout == "" and host("desk").read_file("models.txt") is none
-  })
-}
-
-// A power cut could leave anything of a rough shape that hasn't been synced, so that's left to the
-// next test.
-test "whenever a run with --keep is killed or its disk fails, the next gets the original"
-    with scenarios {
-  set_time_limit(120s)
-  with_server_and_collector(() => {
-    _ = simulate(except: [:power_loss], () => collect("--model head --keep k --batch-size 80"))
-    expect collect("--model head --keep k --look 9,9,9").stdout == obj_of(original(:head))
-  })
-}
-
-test "once the rough shape is kept, a power cut can't spoil the file" with scenarios {
-  set_time_limit(120s)
-  with_server_and_collector(() => {
-    _ = collect("--model head --keep k --batch-size 10 --batches 1")
-    _ = simulate(() => collect("--model head --keep k --batch-size 80"))
-    expect collect("--model head --keep k --batches 0").stdout.count("v ") is 310 | 390 | 470 | 488
-    expect collect("--model head --keep k --look 9,9,9").stdout == obj_of(original(:head))
-  })
-}
-
-test "of runs that start together on one file, each adds its batch or is refused" with scenarios {
-  with_server_and_collector(() => {
-    runs = simulate(only: [], () => tasks.map_index(3, i => {
-      collect("--model head --keep k --batch-size 10 --batches 1 --look {i}00000,0,0")
-    }))
-
-    added = runs.count(run => run.exit_code == 0)
-    expect added > 0 and runs.count(run => run.stderr.contains("in use")) == 3 - added
-    shape = collect("--model head --keep k --batches 0")
-    expect shape.stdout.count("v ") == 300 + 10 * added and shape.stderr == ""
-  })
-}
-
-test "whenever a run for a view is killed or its disk fails, the next is sent what it's quoted"
-    with scenarios {
-  set_time_limit(120s)
-  with_server_and_collector(() => {
-    view = "--model head --look 0,0,400000 --sharpness 3"
-    _ = collect("--model head --keep k --batches 0")
-    _ = simulate(() => collect("{view} --keep k --batch-size 20"))
-
-    // A later power cut could still take an unsynced batch from k, so these runs share a copy.
-    host("desk").write_file("left", host("desk").read_file_bytes("k") else panic("k exists"))
-    sharp = collect(view).stdout
-    lacking = sharp.count("v ") - collect("{view} --keep left --batches 0").stdout.count("v ")
-    expect collect("{view} --keep left --quote").stdout == "refinements to fetch: {lacking}\n"
-    expect collect("{view} --keep left").stdout == sharp
-    expect collect("{view} --keep k").stdout == sharp
   })
 }

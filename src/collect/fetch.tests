@@ -1,14 +1,23 @@
-// These tests check retries and silence. They play the server, so that it can send what the real
-// one never would.
+// These tests check retries and silence. Most play the server, so that it can send what the real
+// one never would, and the last few run the real one.
 import bitset { BitSet }
-import server/scenarios { HostProcess, listen_at, write_bytes }
+import server/scenarios {
+  HostProcess, close, heal_network, host, kill, listen_at, partition, send_sigterm, start, wait,
+  write_bytes,
+}
 import /share/bitmap
 import /share/frame
 import /share/mesh { Point }
 import /share/patch { Patch }
 import /share/samples { gem_patches, gem_summary }
 import /share/wire { Batch, Bookmark, Refusal, Reply, Request, Summary, View, edition_of }
-import ./helpers { collect_unanswered, exchange, framed, with_collector, with_scripted_server }
+import /src/helpers as caller
+import /src/main as server
+import /src/talk
+import ./helpers {
+  collect_unanswered, exchange, framed, original_obj, start_at_desk, with_both_programs,
+  with_collector, with_collector_beside, with_scripted_server,
+}
 
 const arguments = "--model gem --look 1,-2,3 --batch-size 1"
 const next = Request.next(Point { x: 1, y: -2, z: 3 }, 1)
@@ -229,5 +238,90 @@ test "once a large bookmark has been answered, 30 s of silence is a break again"
     exchange(framed(:resumed(1_999_998)), next)
     expect not write_bytes("gallery", [], 29s).is_closed()
     expect write_bytes("gallery", [], 2s).is_closed()
+  })
+}
+
+test "whatever happens to the server or the network for a while, the collector gets the original"
+    with scenarios {
+  with_both_programs(() => {
+    download = simulate(() => {
+      started = start_at_desk("--model knot --batch-size 80")
+      wait(3s)
+      started
+    })
+
+    exit_code = download.wait_for_exit(10m)
+    if exit_code == 137 { return }                        // Its own machine went down.
+    if exit_code == 143 { return }                        // Its own machine was shut down.
+    if download.stderr().contains(`"standard output"`) {  // It couldn't print the model.
+      expect exit_code == 1
+    } else {
+      expect exit_code == 0 and download.stdout() == original_obj(:knot)
+    }
+  })
+}
+
+// A scene's server has no memory limit, so it would never be full by itself.
+fn serve_two_callers() -> u8 {
+  server.serve(listener.Options { ..talk.options, max_connections: 2 }) catch _ { return 1 }
+  0
+}
+
+test "a full server says that it's busy, and the collector gets its turn later" with scenarios {
+  with_collector_beside(serve_two_callers, () => {
+    for name in ["ann", "bob"] { _ = caller.open(name, :head) }
+    refusal = write_bytes("late", caller.framed(:list), 10s)
+    expect caller.replies_in(refusal.bytes()) == [:refused(:busy)] and refusal.is_closed()
+
+    download = start_at_desk("--model head")
+    wait(6s)
+    close("ann")
+    expect download.wait_for_exit(1m) == 0 and download.stdout() == original_obj(:head)
+    expect download.stderr().contains("the server said busy")
+    expect caller.ask("bob", :next(caller.nose, 1)) is :batch(_)
+  })
+}
+
+// An unfinished model has no digest to check, so only the edition keeps the two models apart.
+test "the collector writes nothing if the model changes during an unfinished download"
+    with scenarios {
+  with_both_programs(() => {
+    download = start_at_desk("--model head --batch-size 1 --batches 150")
+    wait(20ms)
+    kill()
+    start(["--listen", "0.0.0.0:8090", "--triangles", "1200"])
+    expect download.wait_for_exit(10m) == 1 and download.stdout() == ""
+    expect download.stderr().contains("the server said other_edition")
+  })
+}
+
+// On two cores, the server takes this long to restart with the largest models.
+test "a download outlasts a slow restart" with scenarios {
+  with_both_programs(() => {
+    download = start_at_desk("--model head --batch-size 1")
+    wait(20ms)
+    kill()
+    wait(28s)
+    start([])
+    expect download.wait_for_exit(1m) == 0 and download.stdout() == original_obj(:head)
+    expect download.stderr().contains("trying again")
+  })
+}
+
+test "a download outlasts any kind of break that's over within two minutes" with scenarios {
+  with_both_programs(() => {
+    download = start_at_desk("--model head --batch-size 1")
+    wait(20ms)
+    kind = each(caller.Break.all)
+    match kind {
+      :dropped_connection => partition([host("desk")])
+      :crash => kill()
+      :shutdown => send_sigterm()
+    }
+
+    wait(each(1s, 15s, 45s, 2m))
+    expect download.exit_code() is none
+    if kind is :dropped_connection { heal_network() } else { start([]) }
+    expect download.wait_for_exit(1m) == 0 and download.stdout() == original_obj(:head)
   })
 }

@@ -2,8 +2,10 @@
 import file_details
 import io
 import system
-import server/scenarios { main_host, read_file, read_file_bytes, write_file }
-import ./helpers { collect, collect_unanswered, with_collector }
+import server/scenarios { host, main_host, read_file, read_file_bytes, write_file }
+import ./helpers {
+  collect, collect_at_desk, collect_unanswered, with_both_programs, with_collector,
+}
 
 test "a quote is printed, and neither creates nor changes --out" with scenarios {
   with_collector(() => {
@@ -162,5 +164,12 @@ test "wherever a shape can be saved, nothing changes there until it has come" wi
     run = collect_unanswered("--model head --out {out}")
     expect run.exit_code == 1 and run.stderr.count("trying again") == 7 and listing() == before
     expect collect("--keep k --out {out}").exit_code == 0 and read_file(file) == collect("").stdout
+  })
+}
+
+test "the list of models never goes to --out" with scenarios {
+  with_both_programs(() => {
+    run = collect_at_desk("--out models.txt")
+    expect run.exit_code == 2 and run.stdout == "" and host("desk").read_file("models.txt") is none
   })
 }

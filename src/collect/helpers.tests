@@ -1,9 +1,13 @@
 // The scenes in which the collector's tests run it.
-import server/scenarios { CommandResult, HostProcess, listen_at, main_host, write_bytes }
+import server/scenarios { CommandResult, HostProcess, host, listen_at, main_host, write_bytes }
 import /share/frame
+import /share/mesh { Mesh }
 import /share/wire { Reply, Request }
 import /src/gallery { Exhibit }
+import /src/helpers as caller
+import /src/main as server
 import /src/session { Session }
+import /src/studio { Model }
 import ./main
 
 pub const head = Exhibit(:head, 1_000)  // It has 300 points at first, and 188 refinements.
@@ -81,4 +85,27 @@ pub fn serve_connection(exhibit: Exhibit, capacity: Int) -> List<Request> {
 
   _ = write_bytes("gallery", bytes[..room], 10ms)
   requests
+}
+
+// The real server runs on the main machine, and the collector on one that's named desk.
+pub fn with_both_programs(scene: fn()) { with_collector_beside(server.main, scene) }
+
+pub fn with_collector_beside(server_main: concurrent fn() -> u8, scene: fn()) {
+  settings: [Str] = ["--listen", "0.0.0.0:8090", "--triangles", "1000"]
+  scenarios.run(server_main, settings: settings, other_programs: _ => main.main(), scene)
+}
+
+pub fn collect_at_desk(arguments: Str) -> CommandResult {
+  host("desk").run_command("--server server:8090 {arguments}", program: "collect")
+}
+
+pub fn start_at_desk(arguments: Str) -> HostProcess {
+  host("desk").start_command("--server server:8090 {arguments}", program: "collect")
+}
+
+pub fn original_obj(model: Model) -> Text { obj_of(caller.original(model)) }
+
+pub fn obj_of(mesh: Mesh) -> Text {
+  points = mesh.points.map(point => "v {point.x} {point.y} {point.z}\n")
+  (points + mesh.triangles.map(([a, b, c]) => "f {a + 1} {b + 1} {c + 1}\n")).join("")
 }

@@ -1,11 +1,14 @@
 // These tests run the collector with --keep, many times on one disk.
-import server/scenarios { HostProcess, close, main_host, read_file, read_file_bytes, write_file }
+import tasks
+import server/scenarios {
+  HostProcess, close, host, main_host, read_file, read_file_bytes, write_file,
+}
 import /share/bitmap
 import /share/mesh { Point }
 import /src/gallery { Exhibit }
 import ./helpers {
-  Run, collect, collect_over, collect_unanswered, head, serve_connection, sound, start_collector,
-  with_collector,
+  Run, collect, collect_at_desk, collect_over, collect_unanswered, head, original_obj,
+  serve_connection, sound, start_collector, with_both_programs, with_collector,
 }
 
 fn kept_bytes() -> List<u8> { read_file_bytes("k") else panic("k exists") }
@@ -246,5 +249,63 @@ test "a full disk ends the run, and the next one carries on" with scenarios {
 
     main_host().edit_disk(disk => { disk.free_bytes = 1 << 20 })
     _ = expect_to_finish()
+  })
+}
+
+// A power cut could leave anything of a rough shape that hasn't been synced, so that's left to the
+// next test.
+test "whenever a run with --keep is killed or its disk fails, the next gets the original"
+    with scenarios {
+  set_time_limit(120s)
+  with_both_programs(() => {
+    _ = simulate(
+      except: [:power_loss],
+      () => collect_at_desk("--model head --keep k --batch-size 80"),
+    )
+    expect collect_at_desk("--model head --keep k --look 9,9,9").stdout == original_obj(:head)
+  })
+}
+
+test "once the rough shape is kept, a power cut can't spoil the file" with scenarios {
+  set_time_limit(120s)
+  with_both_programs(() => {
+    _ = collect_at_desk("--model head --keep k --batch-size 10 --batches 1")
+    _ = simulate(() => collect_at_desk("--model head --keep k --batch-size 80"))
+    expect collect_at_desk("--model head --keep k --batches 0").stdout.count("v ") is 310 | 390
+      | 470 | 488
+    expect collect_at_desk("--model head --keep k --look 9,9,9").stdout == original_obj(:head)
+  })
+}
+
+test "of runs that start together on one file, each adds its batch or is refused" with scenarios {
+  with_both_programs(() => {
+    runs = simulate(only: [], () => tasks.map_index(3, i => {
+      collect_at_desk("--model head --keep k --batch-size 10 --batches 1 --look {i}00000,0,0")
+    }))
+
+    added = runs.count(run => run.exit_code == 0)
+    expect added > 0 and runs.count(run => run.stderr.contains("in use")) == 3 - added
+    shape = collect_at_desk("--model head --keep k --batches 0")
+    expect shape.stdout.count("v ") == 300 + 10 * added and shape.stderr == ""
+  })
+}
+
+test "whenever a run for a view is killed or its disk fails, the next is sent what it's quoted"
+    with scenarios {
+  set_time_limit(120s)
+  with_both_programs(() => {
+    view = "--model head --look 0,0,400000 --sharpness 3"
+    _ = collect_at_desk("--model head --keep k --batches 0")
+    _ = simulate(() => collect_at_desk("{view} --keep k --batch-size 20"))
+
+    // A later power cut could still take an unsynced batch from k, so these runs share a copy.
+    host("desk").write_file("left", host("desk").read_file_bytes("k") else panic("k exists"))
+    sharp = collect_at_desk(view).stdout
+    lacking =
+      sharp.count("v ") - collect_at_desk("{view} --keep left --batches 0").stdout.count("v ")
+    expect collect_at_desk("{view} --keep left --quote").stdout
+      == "refinements to fetch: {lacking}\n"
+    expect collect_at_desk("{view} --keep left").stdout == sharp
+    expect collect_at_desk("{view} --keep k").stdout == sharp
   })
 }

@@ -1,8 +1,32 @@
 // These tests check what a whole run prints.
-import server/scenarios { write_bytes }
+import server/scenarios { host, write_bytes }
 import /share/samples { gem_summary }
 import /share/wire { Summary }
-import ./helpers { exchange, framed, with_scripted_server }
+import /src/helpers as caller
+import ./helpers {
+  collect_at_desk, exchange, framed, obj_of, original_obj, with_both_programs, with_scripted_server,
+}
+
+test "the collector lists the models, and downloads all or part of one" with scenarios {
+  with_both_programs(() => {
+    expect collect_at_desk("").stdout.lines()[1] == "knot: 497 points, 994 triangles"
+    expect collect_at_desk("--model head --batches 0").stdout.count("v ") == 300
+    expect collect_at_desk("--model head --batches 2 --batch-size 10").stdout.count("v ") == 320
+    expect collect_at_desk("--model head --look -9,0,9 --out head.obj").exit_code == 0
+    expect host("desk").read_file("head.obj") == original_obj(:head)
+    expect collect_at_desk("--model venus").exit_code == 1
+    expect collect_at_desk("--model head --look here").exit_code == 2
+  })
+}
+
+test "an unfinished model is written just as a viewer would hold it" with scenarios {
+  with_both_programs(() => {
+    var viewer = caller.open("ann", :head)
+    for _ in 0..2 { _ = caller.refine("ann", edit viewer, caller.nose, 10) }
+    expect collect_at_desk("--model head --look 0,-50000,400000 --batches 2 --batch-size 10").stdout
+      == obj_of(viewer.mesh())
+  })
+}
 
 test "a model's name can't add a line to the list, or control the terminal" with scenarios {
   with_scripted_server("", collector => {
