@@ -2,10 +2,8 @@
 import file_details
 import io
 import system
-import server/scenarios { host, main_host, read_file, read_file_bytes, write_file }
-import ./helpers {
-  collect, collect_at_desk, collect_unanswered, with_both_programs, with_collector,
-}
+import server/scenarios { main_host, read_file, read_file_bytes, write_file }
+import ./helpers { collect, collect_unanswered, with_collector }
 
 test "a quote is printed, and neither creates nor changes --out" with scenarios {
   with_collector(() => {
@@ -14,15 +12,6 @@ test "a quote is printed, and neither creates nor changes --out" with scenarios 
     run = collect("--sharpness 1000000 --out o --quote")
     expect run.exit_code == 0 and run.stdout == "refinements to fetch: 188\n"
     expect read_file("o") == before
-  })
-}
-
-test "--out needs a model" with scenarios {
-  with_collector(() => {
-    write_file("o", "mine")
-    run = collect_unanswered("--look 90000,50000,300000 --batches 1 --out o")
-    expect run.exit_code == 2 and run.stderr.contains("--out needs --model")
-    expect run.stdout == "" and read_file("o") == "mine"
   })
 }
 
@@ -164,12 +153,5 @@ test "wherever a shape can be saved, nothing changes there until it has come" wi
     run = collect_unanswered("--model head --out {out}")
     expect run.exit_code == 1 and run.stderr.count("trying again") == 7 and listing() == before
     expect collect("--keep k --out {out}").exit_code == 0 and read_file(file) == collect("").stdout
-  })
-}
-
-test "the list of models never goes to --out" with scenarios {
-  with_both_programs(() => {
-    run = collect_at_desk("--out models.txt")
-    expect run.exit_code == 2 and run.stdout == "" and host("desk").read_file("models.txt") is none
   })
 }

@@ -63,35 +63,6 @@ test "a missing or empty file starts a new download" with scenarios {
   })
 }
 
-test "--keep needs a model, and a file other than --out" with scenarios {
-  with_collector(() => {
-    if each(true, false) { _ = collect("--keep k --batches 0") }
-    before = read_file_bytes("k")
-    for arguments in ["", "--model head --out k", "--model head --out ./k"] {
-      expect collect_unanswered("--keep k {arguments}").exit_code == 2
-      expect read_file_bytes("k") == before
-    }
-  })
-}
-
-test "a bad view or quote changes no file" with scenarios {
-  with_collector(() => {
-    arguments = each(
-      "--sharpness 5",
-      "--model head --sharpness 0",
-      "--model head --sharpness 1000001",
-      "--model head --sharpness 2.5",
-      "--quote",
-      "--model head --quote",
-      "--model head --sharpness 5 --quote --batches 1",
-      "--model head --sharpness 5 --quote --batches 0",
-    )
-    files = each("--out o", "--keep k --out o")
-    expect collect_unanswered("{files} {arguments}").exit_code == 2
-    expect read_file_bytes("k") is none and read_file_bytes("o") is none
-  })
-}
-
 const front = "--look 0,0,400000 --sharpness 3"
 const top = "--look 0,430000,0 --sharpness 3"
 

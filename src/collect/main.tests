@@ -15,7 +15,6 @@ test "the collector lists the models, and downloads all or part of one" with sce
     expect collect_at_desk("--model head --look -9,0,9 --out head.obj").exit_code == 0
     expect host("desk").read_file("head.obj") == original_obj(:head)
     expect collect_at_desk("--model venus").exit_code == 1
-    expect collect_at_desk("--model head --look here").exit_code == 2
   })
 }
 

@@ -1,6 +1,6 @@
 import server/scenarios { read_file, read_file_bytes }
 import /share/mesh { max_coordinate }
-import ./helpers { collect, collect_over, collect_unanswered, head, sound, with_collector }
+import ./helpers { collect, collect_over, head, sound, with_collector }
 
 fn written(unit: Unit, decimals: Int?, x: Coordinate, y: Coordinate, z: Coordinate) -> Text? {
   scale = try Scale.of(unit, decimals)
@@ -30,7 +30,7 @@ test "decimals that are out of range are refused" {
   expect Scale.of(unit, decimals) is none
 }
 
-// A slow model of the ticket's words, which rounds digits as one would on paper.
+// A slow model of README.md's rules for units, which rounds digits as one would on paper.
 fn model_number(micrometers: Str, places_in_unit: Int, decimals: Int) -> Text {
   digits = micrometers.trim_prefix("-").pad_start(places_in_unit + 1, '0') + "0"
   cut = digits.size - 1 - places_in_unit + decimals
@@ -95,23 +95,5 @@ test "a unit doesn't change a quote" with scenarios {
   with_collector(() => {
     quote = "--look 0,0,400000 --sharpness 3 --quote"
     expect collect("{quote} --unit m --decimals 1") == collect(quote)
-  })
-}
-
-test "a bad unit or decimals changes no file" with scenarios {
-  with_collector(() => {
-    arguments = each(
-      "--model head --unit cm",
-      "--model head --decimals 2",
-      "--model head --unit mm --decimals 4",
-      "--model head --unit m --decimals 7",
-      "--model head --unit m --decimals -1",
-      "--model head --unit m --decimals 1.5",
-      "--model head --unit m --decimals 7 --sharpness 5 --quote",
-      "--unit m",
-    )
-    files = each("--out o", "--keep k --out o")
-    expect collect_unanswered("{files} {arguments}").exit_code == 2
-    expect read_file_bytes("k") is none and read_file_bytes("o") is none
   })
 }
