@@ -16,6 +16,7 @@ fn main() {
     check_output_to_kept(port)
     check_link(port, whole)
     check_bad_out(port)
+    check_unknown_model(port)
     check_streams(port)
   })
 
@@ -93,6 +94,15 @@ fn check_bad_out(port: net.Port) {
 
   run = shell(port, "ln -s nodir/k astray && collect --keep astray --out new")
   ensure(run.exit_code == 1 and run.stderr.contains("no such file"), "a link's folder is missing")
+}
+
+fn check_unknown_model(port: net.Port) {
+  io.save("own", "mine")
+  run = harness.collect(port, "--model venus --keep fresh --out own")
+  ensure(run.exit_code == 1 and run.stderr == "error: the server said unknown_model\n", "it stops")
+  ensure(io.read_text("own") == "mine" and io.read("fresh").is_empty(), "nothing is written")
+  _ = shell(port, "collect --keep fresh --batches 0 --out own").model()
+  ensure(io.read("fresh").size == 8_523 and io.read("own").size == 14_694, "both can be used")
 }
 
 fn check_streams(port: net.Port) {

@@ -1,4 +1,4 @@
-// Checks --unit and --decimals with the built programs, on the default head.
+// Checks --unit and --decimals with the built programs, on the default models.
 import arrays
 import io
 import net
@@ -16,6 +16,7 @@ fn main() {
     check_merged(port)
     check_flattened(port)
     check_kept(port)
+    check_urchin(port)
   })
 }
 
@@ -93,4 +94,12 @@ fn check_kept(port: net.Port) {
 
   whole = collect(port, "--model head").model()
   ensure(collect(port, "--model head --keep k").model() == whole, "a later run is exact")
+}
+
+fn check_urchin(port: net.Port) {
+  view = "--model urchin --look 0,300000,0 --sharpness 30"
+  ensure(collect(port, "{view} --quote").model() == "refinements to fetch: 37835\n", "it's quoted")
+  run = collect(port, "{view} --unit mm --decimals 1")
+  ensure(run.counts() == (38_135, 76_266), "the view is sharp")
+  ensure(run.model().size == 2_228_713 and has_line(run, 1, "v 237.3 -151.3 -233.6"), "it's in mm")
 }

@@ -1,10 +1,10 @@
-// Checks views and quotes with the built programs, on the default head.
+// Checks views and quotes with the built programs, on the default models.
 import io
 import net
 import settings
 import server/listener { Connection }
 import /share/mesh { Point }
-import /share/wire { View }
+import /share/wire { Request, View }
 import ./harness {
   Traffic, ask, collect, collect_over, ensure, sound, with_connection, with_server,
 }
@@ -19,6 +19,7 @@ fn main() {
   with_server(port, 500_000, () => {
     with_connection(port, check_requests)
     with_connection(port, check_rounding)
+    with_connection(port, check_switching)
     check_front(port)
     check_eye(port)
     whole = collect(port, "--model head").model()
@@ -68,6 +69,19 @@ fn check_rounding(edit connection: Connection) {
     batch = viewer.add(ask(edit connection, :sharpen(view, 4096)))
     ensure(batch.number == 1 and batch.patches.map(patch => patch.number) == [63], "63 comes alone")
   }
+}
+
+fn check_switching(edit connection: Connection) {
+  next = Request.next(Point { x: 0, y: 0, z: 0 }, 10)
+  var head = Viewer(ask(edit connection, :open("head")))
+  _ = head.add(ask(edit connection, next))
+  ensure(ask(edit connection, :list) is :catalog(_), "the models are listed")
+  second = head.add(ask(edit connection, next))
+  ensure(second.number == 2 and second.missing_count == 249_378, "L leaves the download alone")
+
+  var knot = Viewer(ask(edit connection, :open("knot")))
+  first = knot.add(ask(edit connection, next))
+  ensure(first.number == 1 and first.missing_count == 249_646, "O replaces the download")
 }
 
 fn check_front(port: net.Port) {

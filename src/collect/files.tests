@@ -83,12 +83,29 @@ test "a kept file isn't written over on a disk that ignores case" with scenarios
   })
 }
 
+test "a quote fails too, if --out turns out to be the kept file" with scenarios {
+  with_collector(() => {
+    main_host().edit_disk(disk => { disk.ignores_case = true })
+    run = collect("--keep k --out K --sharpness 2 --quote")
+    expect run.exit_code == 1 and run.stderr.contains("is the kept file") and run.stdout == ""
+  })
+}
+
 test "a missing folder or a folder for --out is reported before anything is fetched"
     with scenarios {
   with_collector(() => {
     write_file("folder/other", "")
     run = collect("--keep k --out {each("nodir/head.obj", "folder")}")
     expect run.exit_code == 1 and run.requests.is_empty() and read_file("k") is none
+  })
+}
+
+test "a bad place for --out is reported before a kept file is looked at" with scenarios {
+  with_collector(() => {
+    write_file("k", "mine")
+    run = collect("--keep k --out nodir/o")
+    expect run.exit_code == 1 and run.stderr == "error: \"nodir/o\": no such file or folder\n"
+    expect read_file("k") == "mine"
   })
 }
 

@@ -199,6 +199,22 @@ test "a run that's killed or gives up loses no batch that came whole" with scena
   })
 }
 
+test "once the gallery has gone, a finished file only gives its shape with --batches 0"
+    with scenarios {
+  with_collector(() => {
+    _ = collect("--keep k")
+    before = kept_bytes()
+    write_file("o", "mine")
+    close("gallery")
+
+    run = collect_unanswered("--model head --keep k --out o")
+    expect run.exit_code == 1 and run.stderr.count("trying again") == 31
+    expect kept_bytes() == before and read_file("o") == "mine"
+    expect collect_unanswered("--model head --keep k --out o --batches 0").exit_code == 0
+    expect read_file("o") == original_obj(:head)
+  })
+}
+
 test "a file that another run is using is left as it was" with scenarios {
   with_collector(() => {
     _ = start_and_stall()

@@ -1,5 +1,5 @@
 // These tests check what a whole run prints.
-import server/scenarios { host, write_bytes }
+import server/scenarios { checkpoint, host, send_sigterm, write_bytes }
 import /share/samples { gem_summary }
 import /share/wire { Summary }
 import /src/helpers as caller
@@ -24,6 +24,21 @@ test "an unfinished model is written just as a viewer would hold it" with scenar
     for _ in 0..2 { _ = caller.refine("ann", edit viewer, caller.nose, 10) }
     expect collect_at_desk("--model head --look 0,-50000,400000 --batches 2 --batch-size 10").stdout
       == obj_of(viewer.mesh())
+  })
+}
+
+test "the list ignores --look and --batches, and is only tried once" with scenarios {
+  with_both_programs(() => {
+    listed = collect_at_desk("--look 1,2,3 --batches 1")
+    expect listed.exit_code == 0 and listed.stdout.lines().size == 3
+    expect listed == collect_at_desk("")
+
+    send_sigterm()
+    since = checkpoint()
+    run = collect_at_desk("")
+    expect run.exit_code == 1 and not run.stderr.contains("trying again")
+    elapsed_ms = checkpoint().at - since.at
+    expect elapsed_ms < 1000
   })
 }
 

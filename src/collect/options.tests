@@ -1,5 +1,5 @@
 // These tests check which options are refused. files.tests has the ways to spell one path.
-import server/scenarios { host, read_file_bytes }
+import server/scenarios { CommandResult, host, read_file_bytes }
 import ./helpers {
   collect, collect_at_desk, collect_unanswered, with_both_programs, with_collector,
 }
@@ -50,4 +50,42 @@ test "--keep needs a model, and a file other than --out" with scenarios {
       expect read_file_bytes("k") == before
     }
   })
+}
+
+test "of several bad options, just the first is reported" with scenarios {
+  with_collector(() => {
+    (arguments, complaint) = each(
+      (
+        "--look here --sharpness 5 --quote --batches 1 --decimals 9",
+        "--look takes X,Y,Z, each within 500000000 of 0",
+      ),
+      ("--sharpness 5 --quote --batches 1 --decimals 9", "--sharpness needs --model"),
+      ("--quote --batches 1 --decimals 9", "--quote needs --sharpness"),
+      (
+        "--model head --sharpness 5 --quote --batches 1 --decimals 9",
+        "--quote can't go with --batches",
+      ),
+      ("--decimals 9", "--decimals needs --unit"),
+      ("--decimals 9 --unit m", "--unit needs --model"),
+      ("--decimals 9 --unit m --model head", "--decimals takes 0 to 6 for m"),
+      ("", "--out needs --model"),
+      ("--model head", "--keep and --out name the same file"),
+    )
+    expect_refusal("{arguments} --out o --keep o", complaint)
+    expect read_file_bytes("o") is none
+  })
+}
+
+test "a bad option is reported before a bad place for --out" with scenarios {
+  with_collector(() => {
+    expect_refusal(
+      "--model head --out nodir/o --unit m --decimals 9",
+      "--decimals takes 0 to 6 for m",
+    )
+  })
+}
+
+fn expect_refusal(arguments: Str, complaint: Str) {
+  expect collect_unanswered(arguments)
+    == CommandResult { exit_code: 2, stderr: "error: {complaint}\n" }
 }
