@@ -10,6 +10,9 @@ part wire_edition, wire_fields, wire_patch
 
 pub const max_batch_size = 4096
 
+// A collector takes a reply with more bytes than this to be damaged.
+pub const max_reply_size = 4 << 20
+
 // The most refinements that a caller wants in one batch.
 pub type BatchLimit = Int where 1 <= it <= max_batch_size
 

@@ -5,12 +5,13 @@ import net
 import settings { Peer }
 import server/listener { Connection }
 import /share/frame
-import /share/mesh { Mesh, Point, has_sound_triangles, max_triangles }
-import /share/wire { BatchLimit, Refusal, Reply, Request, Sharpness, Summary, View, request_bytes }
+import /share/mesh { max_triangles }
+import /share/wire { BatchLimit, Refusal, Reply, Request, Summary, max_reply_size, request_bytes }
 import /src/sculpture { Sculpture, is_part_of }
 import ./journal { has_only_read }
 import ./kept_file { KeptFile }
-import ./progress { Progress, is_about, is_bookmark_of, max_reply_size, unexpected_reply }
+import ./order { Order, Outcome }
+import ./progress { Progress, is_about, is_bookmark_of, unexpected_reply }
 
 const max_silence = 30s
 
@@ -22,39 +23,10 @@ const least_bytes_per_second = 1_000
 const tries_to_open = 8
 const tries_to_resume = 32
 
-// What to ask for. With a `sharpness`, it's a view, or just a quote for one.
-pub data Order {
-  name: Text,
-  focus: Point,
-  sharpness: Sharpness?,
-  is_quote: Bool,
-  limit: BatchLimit,
-  batch_count: Size?,
-} where not is_quote or (sharpness is not none and batch_count is none)
-
-pub type Outcome = shape(Mesh) | quote(count: u32)
-
-pub spec fn Order.is_whole(self) -> Bool { @sharpness is none and @batch_count is none }
-
-// It's the kind that was ordered, and each triangle of a shape refers to three distinct points.
-pub spec fn Outcome.is_sound_for(self, order: Order) -> Bool {
-  match self {
-    :shape(mesh) => not order.is_quote and has_sound_triangles(mesh)
-    :quote(_) => order.is_quote
-  }
-}
-
-fn Order.view(self) -> View? { View { focus: @focus, sharpness: try @sharpness } }
-
-fn Order.batch_request(self, limit: BatchLimit) -> Request {
-  if @view() is some(view) { :sharpen(view, limit) } else { :next(@focus, limit) }
-}
-
-// How many refinements to end up with, if the model has that many. `batch_count` stands for full
-// batches, however small the link makes them.
-fn Order.goal(self, held_count: Size) -> Size {
-  if @batch_count is some(count) and count < max_triangles {
-    held_count + count * @limit
+// How many refinements to end up with, if the model has that many.
+fn goal_of(order: Order, held_count: Size) -> Size {
+  if order.job is :shape(_, some(count)) and count < max_triangles {
+    held_count + count * order.batch_size
   } else {
     max_triangles
   }
@@ -93,7 +65,7 @@ pub fn download_and_keep(server: Peer, order: Order, path: Path) -> Outcome {
   }
 
   (opened, start) = KeptFile.open(path, order.name)
-  if order.batch_count == 0 and start is some(held) { return :shape(held.checked_mesh()) }
+  if order.job is :shape(_, some(0)) and start is some(held) { return :shape(held.checked_mesh()) }
   download(server, order, start, opened) catch Refused { refusal: :other_edition } {
     fail error.other("the server said other_edition: {path} holds another edition of the model")
   }
@@ -126,11 +98,11 @@ pub fn download(
   }
 
   var progress = start
-  goal = order.goal(progress?.refinement_count() else 0)
+  goal = goal_of(order, progress?.refinement_count() else 0)
   var retries = allow_tries(if progress is none { tries_to_open } else { tries_to_resume })
-  var pace: BatchLimit = order.limit  // how many refinements to ask for at a time
+  var pace: BatchLimit = order.batch_size  // how many refinements to ask for at a time
   loop {
-    invariant pace <= order.limit
+    invariant pace <= order.batch_size
     invariant Progress.add never failed
     invariant if old start is not none or Progress.open returned _ { progress is not none }
     invariant every sculpture: Sculpture {
@@ -181,8 +153,8 @@ fn download_on_one_connection(
   edit saved: Progress?,
   edit kept: KeptFile?,
 ) -> Outcome {
-  require pace <= order.limit
-  claim pace <= order.limit
+  require pace <= order.batch_size
+  claim pace <= order.batch_size
 
   // It resumes from exactly what it holds, and loses none of that.
   claim before ask(_, request) {
@@ -190,9 +162,10 @@ fn download_on_one_connection(
       :open(name) => old saved is none and name == order.name
       :resume(bookmark) => old saved is some(earlier) and is_bookmark_of(bookmark, earlier)
       :next(focus, limit) =>
-        focus == order.focus and order.sharpness is none and limit <= order.limit
-      :sharpen(view, limit) => order.view() == view and not order.is_quote and limit <= order.limit
-      :quote(view) => order.view() == view and order.is_quote
+        order.job is :shape(aim, _) and aim == :nearest_first(focus) and limit <= order.batch_size
+      :sharpen(view, limit) =>
+        order.job is :shape(aim, _) and aim == :view(view) and limit <= order.batch_size
+      :quote(view) => order.job == :quote(view)
       :list => false
     }
   }
@@ -211,7 +184,7 @@ fn download_on_one_connection(
   }
 
   // It only stops short of its goal and of the whole model if the server says that it's sharp.
-  claim if succeeds and not order.is_quote and saved is some(later) {
+  claim if succeeds and order.job is :shape(_, _) and saved is some(later) {
     later.missing_count == 0
       or later.refinement_count() >= goal
       or (last ask returned :sharp(missing_count) and missing_count == later.missing_count)
@@ -222,7 +195,7 @@ fn download_on_one_connection(
     last ask returned :quoted(quoted) and quoted == count
   }
 
-  claim if order.is_quote and old saved is not none {
+  claim if order.job is :quote(_) and old saved is not none {
     KeptFile.begin never called and KeptFile.add never called and KeptFile.cut_damage never called
   }
 
@@ -230,7 +203,7 @@ fn download_on_one_connection(
   claim every sculpture: Sculpture {
     if is_all_from(sculpture, old saved) {
       (if saved is some(later) { is_part_of(later.replica, sculpture) })
-        and if succeeds and order.sharpness is none and goal >= max_triangles {
+        and if succeeds and order.job is :shape(:nearest_first(_), _) and goal >= max_triangles {
           result == :shape(sculpture.original)
         }
     }
@@ -256,7 +229,7 @@ fn download_on_one_connection(
     if reply != :resumed(u32(earlier.missing_count)) { fail unexpected_reply() }
 
     // This waits for the server's answer, since a file with another edition has to stay as it is.
-    if not order.is_quote and kept is some(file) { file.cut_damage() }
+    if order.job is :shape(_, _) and kept is some(file) { file.cut_damage() }
   } else {
     :rough(summary, patch) = ask(edit connection, :open(order.name)) else fail unexpected_reply()
     saved = Progress.open(order.name, summary, patch)
@@ -264,12 +237,13 @@ fn download_on_one_connection(
   }
 
   edit progress = saved else panic("the model is open")
-  if order.is_quote and order.view() is some(view) {
-    return :quote(progress.checked_quote(ask(edit connection, :quote(view))))
+  aim = match order.job {
+    :shape(chosen, _) => chosen
+    :quote(view) => return :quote(progress.checked_quote(ask(edit connection, :quote(view))))
   }
 
   while progress.missing_count > 0 and progress.refinement_count() < goal {
-    invariant pace <= order.limit
+    invariant pace <= order.batch_size
     invariant Progress.add never failed
     invariant (kept is none) == (old kept is none) and KeptFile.add never failed
     invariant kept is none or KeptFile.add.calls.size == Progress.add.calls.size
@@ -282,16 +256,16 @@ fn download_on_one_connection(
     }
 
     limit = min(pace, goal - progress.refinement_count())
-    reply = ask(edit connection, order.batch_request(limit)) catch Broken(broken) {
+    reply = ask(edit connection, aim.request(limit)) catch Broken(broken) {
       pace = min(limit, progress.missing_count).ceil_div(2)
       fail broken
     }
 
-    if order.sharpness is not none and reply == :sharp(u32(progress.missing_count)) { break }
+    if aim is :view(_) and reply == :sharp(u32(progress.missing_count)) { break }
     :batch(batch) = reply else fail unexpected_reply()
     progress.add(batch)
     if edit kept is some(file) { file.add(progress.summary.edition, batch) }
-    pace = min(2 * pace, order.limit)
+    pace = min(2 * pace, order.batch_size)
   }
 
   if kept is some(file) { file.sync() }  // Some disks only report a failed write now.

@@ -4,9 +4,9 @@
 import /share/frame
 import /share/mesh { Digest }
 import /share/patch { Patch }
-import /share/wire { Batch, Reply, Summary }
+import /share/wire { Batch, Reply, Summary, max_reply_size }
 import /src/sculpture { Sculpture, is_part_of }
-import ./progress { Progress, is_about, max_reply_size }
+import ./progress { Progress, is_about }
 
 pub const signature: [u8] = "kept sculpture 1\n".bytes
 

@@ -4,8 +4,9 @@ import file_details
 import io
 import settings
 import /share/mesh { Coordinate, Mesh, Point, has_sound_triangles }
-import /share/wire { BatchLimit, Sharpness, Summary }
-import ./fetch { Order }
+import /share/wire { BatchLimit, Sharpness, Summary, View }
+import ./fetch
+import ./order { Aim, Job, Order }
 import ./scale { Scale, Unit }
 
 // Downloads a sculpture as an OBJ file, or lists the gallery's sculptures.
@@ -61,19 +62,7 @@ pub fn main() {
   }
 
   options = cli.read<Options>("collect")
-  focus = parse_point(options.look)
-    else fail cli.invalid("collect", "--look takes X,Y,Z, each within 500000000 of 0")
-  if options.sharpness is not none and options.model is none {
-    fail cli.invalid("collect", "--sharpness needs --model")
-  }
-
-  if options.quote {
-    if options.sharpness is none { fail cli.invalid("collect", "--quote needs --sharpness") }
-    if options.batches is not none {
-      fail cli.invalid("collect", "--quote can't go with --batches")
-    }
-  }
-
+  job = options.job()
   scale = options.scale()
   out = options.out?.path()
   if out is not none and options.model is none {
@@ -93,16 +82,8 @@ pub fn main() {
   }
 
   name = options.model else return print_catalog(fetch.list(options.server))
-  order = Order {
-    name,
-    focus,
-    sharpness: options.sharpness,
-    is_quote: options.quote,
-    limit: options.batch_size,
-    batch_count: options.batches,
-  }
-
-  if not order.is_quote and out is some(path) { check_out(path) }
+  order = Order { name, job, batch_size: options.batch_size }
+  if job is :shape(_, _) and out is some(path) { check_out(path) }
   outcome = if keep is some(path) {
     fetch.download_and_keep(options.server, order, path)
   } else {
@@ -122,16 +103,46 @@ pub fn main() {
 
 spec fn is_order_for(order: Order, options: Options) -> Bool {
   order.name == options.model
-    and order.focus == parse_point(options.look)
-    and order.sharpness == options.sharpness
-    and order.is_quote == options.quote
-    and order.limit == options.batch_size
-    and order.batch_count == options.batches
+    and order.batch_size == options.batch_size
+    and is_job_for(order.job, options)
+}
+
+spec fn is_job_for(job: Job, options: Options) -> Bool {
+  match job {
+    :shape(aim, batch_count) =>
+      not options.quote and batch_count == options.batches and is_aim_for(aim, options)
+    :quote(view) => options.quote and options.batches is none and is_aim_for(:view(view), options)
+  }
+}
+
+spec fn is_aim_for(aim: Aim, options: Options) -> Bool {
+  match aim {
+    :nearest_first(focus) => focus == parse_point(options.look) and options.sharpness is none
+    :view(view) => view.focus == parse_point(options.look) and view.sharpness == options.sharpness
+  }
 }
 
 spec fn is_scale_for(scale: Scale?, options: Options) -> Bool {
   unit = options.unit else return scale is none
   scale is some(chosen) and chosen.is_as_asked(unit, options.decimals)
+}
+
+fn Options.job(self) -> Job {
+  focus = parse_point(@look)
+    else fail cli.invalid("collect", "--look takes X,Y,Z, each within 500000000 of 0")
+  sharpness = @sharpness else {
+    if @quote { fail cli.invalid("collect", "--quote needs --sharpness") }
+    return :shape(:nearest_first(focus), @batches)
+  }
+
+  if @model is none { fail cli.invalid("collect", "--sharpness needs --model") }
+  view = View { focus, sharpness }
+  if not @quote { return :shape(:view(view), @batches) }
+  if @batches is not none {
+    fail cli.invalid("collect", "--quote can't go with --batches")
+  }
+
+  :quote(view)
 }
 
 fn Options.scale(self) -> Scale? {

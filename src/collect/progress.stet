@@ -8,8 +8,6 @@ import /share/replica { Replica, is_copy_of }
 import /share/wire { Batch, Bookmark, Reply, Summary, numbers_in }
 import /src/sculpture { Sculpture, is_part_of }
 
-pub const max_reply_size = 4 << 20
-
 pub type Progress {
   pub readonly summary: Summary,
   pub readonly replica: Replica,
