@@ -5,12 +5,12 @@ import net
 import settings { Peer }
 import server/listener { Connection }
 import /share/frame
-import /share/mesh { max_triangles }
-import /share/wire { BatchLimit, Refusal, Reply, Request, Summary, max_reply_size, request_bytes }
+import /share/wire { Refusal, Reply, Request, Summary, max_reply_size, request_bytes }
 import /src/sculpture { Sculpture, is_part_of }
 import ./journal { has_only_read }
 import ./kept_file { KeptFile }
 import ./order { Order, Outcome }
+import ./pace { Pace }
 import ./progress { Progress, is_about, is_bookmark_of, unexpected_reply }
 
 const max_silence = 30s
@@ -22,15 +22,6 @@ const least_bytes_per_second = 1_000
 // outlast a restart, in which the server makes its models again. These take over two minutes.
 const tries_to_open = 8
 const tries_to_resume = 32
-
-// How many refinements to end up with, if the model has that many.
-fn goal_of(order: Order, held_count: Size) -> Size {
-  if order.job is :shape(_, some(count)) and count < max_triangles {
-    held_count + count * order.batch_size
-  } else {
-    max_triangles
-  }
-}
 
 // A failure that a new connection may cure.
 type Broken { cause: LogLine }
@@ -98,11 +89,9 @@ pub fn download(
   }
 
   var progress = start
-  goal = goal_of(order, progress?.refinement_count() else 0)
+  var pace = Pace(order, progress?.refinement_count() else 0)
   var retries = allow_tries(if progress is none { tries_to_open } else { tries_to_resume })
-  var pace: BatchLimit = order.batch_size  // how many refinements to ask for at a time
   loop {
-    invariant pace <= order.batch_size
     invariant Progress.add never failed
     invariant if old start is not none or Progress.open returned _ { progress is not none }
     invariant every sculpture: Sculpture {
@@ -111,11 +100,10 @@ pub fn download(
       }
     }
 
-    (batch_before, pace_before) = (progress?.last_batch, pace)
+    (batch_before, limit_before) = (progress?.last_batch, pace.limit)
     return download_on_one_connection(
       server,
       order,
-      goal,
       edit pace,
       edit progress,
       edit kept,
@@ -123,7 +111,7 @@ pub fn download(
       // A try isn't counted if it brought some detail, or if the next will ask for less.
       if progress?.last_batch != batch_before {
         retries = allow_tries(tries_to_resume)
-      } else if pace == pace_before and not retries.wait() {
+      } else if pace.limit == limit_before and not retries.wait() {
         fail broken
       }
 
@@ -148,13 +136,12 @@ spec fn is_all_from(sculpture: Sculpture, start: Progress?) -> Bool {
 fn download_on_one_connection(
   server: Peer,
   order: Order,
-  goal: Size,
-  edit pace: BatchLimit,
+  edit pace: Pace,
   edit saved: Progress?,
   edit kept: KeptFile?,
 ) -> Outcome {
-  require pace <= order.batch_size
-  claim pace <= order.batch_size
+  proved require pace.batch_size == order.batch_size
+  claim pace.batch_size == order.batch_size and pace.stop_at == old pace.stop_at
 
   // It resumes from exactly what it holds, and loses none of that.
   claim before ask(_, request) {
@@ -186,7 +173,7 @@ fn download_on_one_connection(
   // It only stops short of its goal and of the whole model if the server says that it's sharp.
   claim if succeeds and order.job is :shape(_, _) and saved is some(later) {
     later.missing_count == 0
-      or later.refinement_count() >= goal
+      or (pace.stop_at is some(enough) and later.refinement_count() >= enough)
       or (last ask returned :sharp(missing_count) and missing_count == later.missing_count)
   }
 
@@ -203,7 +190,7 @@ fn download_on_one_connection(
   claim every sculpture: Sculpture {
     if is_all_from(sculpture, old saved) {
       (if saved is some(later) { is_part_of(later.replica, sculpture) })
-        and if succeeds and order.job is :shape(:nearest_first(_), _) and goal >= max_triangles {
+        and if succeeds and order.job is :shape(:nearest_first(_), _) and pace.stop_at is none {
           result == :shape(sculpture.original)
         }
     }
@@ -242,8 +229,8 @@ fn download_on_one_connection(
     :quote(view) => return :quote(progress.checked_quote(ask(edit connection, :quote(view))))
   }
 
-  while progress.missing_count > 0 and progress.refinement_count() < goal {
-    invariant pace <= order.batch_size
+  while progress.missing_count > 0 and pace.next_limit(progress.refinement_count()) is some(limit) {
+    invariant pace.batch_size == order.batch_size and pace.stop_at == old pace.stop_at
     invariant Progress.add never failed
     invariant (kept is none) == (old kept is none) and KeptFile.add never failed
     invariant kept is none or KeptFile.add.calls.size == Progress.add.calls.size
@@ -255,9 +242,8 @@ fn download_on_one_connection(
       if is_all_from(sculpture, old saved) { is_part_of(progress.replica, sculpture) }
     }
 
-    limit = min(pace, goal - progress.refinement_count())
     reply = ask(edit connection, aim.request(limit)) catch Broken(broken) {
-      pace = min(limit, progress.missing_count).ceil_div(2)
+      pace.slow_down(min(limit, progress.missing_count))
       fail broken
     }
 
@@ -265,7 +251,7 @@ fn download_on_one_connection(
     :batch(batch) = reply else fail unexpected_reply()
     progress.add(batch)
     if edit kept is some(file) { file.add(progress.summary.edition, batch) }
-    pace = min(2 * pace, order.batch_size)
+    pace.speed_up()
   }
 
   if kept is some(file) { file.sync() }  // Some disks only report a failed write now.
