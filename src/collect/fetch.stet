@@ -5,11 +5,12 @@ import net
 import settings { Peer }
 import server/listener { Connection }
 import /share/frame
-import /share/wire { Refusal, Reply, Request, Summary, max_reply_size, request_bytes }
+import /share/mesh { Mesh }
+import /share/wire { Refusal, Reply, Request, Summary, View, max_reply_size, request_bytes }
 import /src/sculpture { Sculpture, is_part_of }
 import ./journal { has_only_read }
 import ./kept_file { KeptFile }
-import ./order { Order, Outcome }
+import ./order { Aim, Order, Outcome }
 import ./pace { Pace }
 import ./progress { Progress, is_about, is_bookmark_of, unexpected_reply }
 
@@ -55,9 +56,12 @@ pub fn download_and_keep(server: Peer, order: Order, path: Path) -> Outcome {
     }
   }
 
-  (opened, start) = KeptFile.open(path, order.name)
-  if order.job is :shape(_, some(0)) and start is some(held) { return :shape(held.checked_mesh()) }
-  download(server, order, start, opened) catch Refused { refusal: :other_edition } {
+  (kept_file, progress) = KeptFile.open(path, order.name)
+  if order.job is :shape(_, some(0)) and progress is some(held) {
+    return :shape(held.checked_mesh())
+  }
+
+  download(server, order, progress, kept_file) catch Refused { refusal: :other_edition } {
     fail error.other("the server said other_edition: {path} holds another edition of the model")
   }
 }
@@ -66,16 +70,16 @@ pub fn download_and_keep(server: Peer, order: Order, path: Path) -> Outcome {
 pub fn download(
   server: Peer,
   order: Order,
-  take start: Progress? = none,
-  take kept: KeptFile? = none,
+  take progress: Progress? = none,
+  take kept_file: KeptFile? = none,
 ) -> Outcome {
   // Whatever the server sends, each triangle refers to three distinct points.
   claim if succeeds { result.is_sound_for(order) }
 
   // It never starts again once it has the rough shape, and it returns what it holds at the end.
-  claim before Progress.open(_, _, _) { old start is none and not Progress.open returned _ }
+  claim before Progress.open(_, _, _) { old progress is none and not Progress.open returned _ }
   claim if succeeds {
-    last download_on_one_connection returned outcome and outcome == result
+    last Transfer.try_once returned outcome and outcome == result
   }
 
   // Once a batch has been rejected, there's no mesh.
@@ -83,35 +87,30 @@ pub fn download(
 
   // If all the detail was one sculpture's, a whole download is that sculpture's original.
   claim every sculpture: Sculpture {
-    if succeeds and order.is_whole() and is_all_from(sculpture, old start) {
+    if succeeds and order.is_whole() and is_all_from(sculpture, old progress) {
       result == :shape(sculpture.original)
     }
   }
 
-  var progress = start
-  var pace = Pace(order, progress?.refinement_count() else 0)
   var retries = allow_tries(if progress is none { tries_to_open } else { tries_to_resume })
+  pace = Pace(order, progress?.refinement_count() else 0)
+  var transfer = Transfer { order, pace, progress, kept_file }
   loop {
     invariant Progress.add never failed
-    invariant if old start is not none or Progress.open returned _ { progress is not none }
-    invariant every sculpture: Sculpture {
-      if is_all_from(sculpture, old start) and progress is some(so_far) {
-        is_part_of(so_far.replica, sculpture)
-      }
+    invariant if old progress is not none or Progress.open returned _ {
+      transfer.progress is not none
     }
 
-    (batch_before, limit_before) = (progress?.last_batch, pace.limit)
-    return download_on_one_connection(
-      server,
-      order,
-      edit pace,
-      edit progress,
-      edit kept,
-    ) catch Broken(broken) {
+    invariant every sculpture: Sculpture {
+      if is_all_from(sculpture, old progress) { is_all_from(sculpture, transfer.progress) }
+    }
+
+    (batch_before, limit_before) = (transfer.progress?.last_batch, transfer.pace.limit)
+    return transfer.try_once(server) catch Broken(broken) {
       // A try isn't counted if it brought some detail, or if the next will ask for less.
-      if progress?.last_batch != batch_before {
+      if transfer.progress?.last_batch != batch_before {
         retries = allow_tries(tries_to_resume)
-      } else if pace.limit == limit_before and not retries.wait() {
+      } else if transfer.pace.limit == limit_before and not retries.wait() {
         fail broken
       }
 
@@ -128,72 +127,42 @@ spec fn has_only_heard_of(sculpture: Sculpture) -> Bool {
   every ask(_, _) returned reply { is_about(reply, sculpture) }
 }
 
-// So was any detail that it started with.
-spec fn is_all_from(sculpture: Sculpture, start: Progress?) -> Bool {
-  has_only_heard_of(sculpture) and if start is some(held) { is_part_of(held.replica, sculpture) }
+// Any detail in `progress` is this sculpture's, and so was all that has come so far.
+spec fn is_all_from(sculpture: Sculpture, progress: Progress?) -> Bool {
+  has_only_heard_of(sculpture) and if progress is some(held) { is_part_of(held.replica, sculpture) }
 }
 
-fn download_on_one_connection(
-  server: Peer,
+// What a run carries from one connection to the next.
+type Transfer {
   order: Order,
-  edit pace: Pace,
-  edit saved: Progress?,
-  edit kept: KeptFile?,
-) -> Outcome {
-  proved require pace.batch_size == order.batch_size
-  claim pace.batch_size == order.batch_size and pace.stop_at == old pace.stop_at
+  pace: Pace,
+  progress: Progress?,  // none until it has the rough shape
+  kept_file: KeptFile?,
+}
+  claim @pace.batch_size == @order.batch_size
 
-  // It resumes from exactly what it holds, and loses none of that.
-  claim before ask(_, request) {
-    match request {
-      :open(name) => old saved is none and name == order.name
-      :resume(bookmark) => old saved is some(earlier) and is_bookmark_of(bookmark, earlier)
-      :next(focus, limit) =>
-        order.job is :shape(aim, _) and aim == :nearest_first(focus) and limit <= order.batch_size
-      :sharpen(view, limit) =>
-        order.job is :shape(aim, _) and aim == :view(view) and limit <= order.batch_size
-      :quote(view) => order.job == :quote(view)
-      :list => false
-    }
-  }
+// Does what's left of the order, on a new connection.
+fn Transfer.try_once(edit self, server: Peer) -> Outcome {
+  // It only asks for what was ordered, resumes from exactly what it holds, and loses none of that.
+  claim before ask(_, request) { (old self).may_send(request) }
+  claim @order == old @order and @pace.stop_at == old @pace.stop_at
+  claim has_lost_nothing(old @progress, @progress)
+  claim if Progress.open returned _ { @progress is not none }
 
-  claim if old saved is some(earlier) {
-    saved is some(later)
-      and later.summary == earlier.summary
-      and later.replica.held.has_all(earlier.replica.held)
-  }
-
-  claim if Progress.open returned _ { saved is not none }
-  claim if succeeds {
-    result.is_sound_for(order)
-      and saved is some(later)
-      and if result is :shape(mesh) { mesh == later.replica.to_mesh() }
-  }
-
-  // It only stops short of its goal and of the whole model if the server says that it's sharp.
-  claim if succeeds and order.job is :shape(_, _) and saved is some(later) {
-    later.missing_count == 0
-      or (pace.stop_at is some(enough) and later.refinement_count() >= enough)
-      or (last ask returned :sharp(missing_count) and missing_count == later.missing_count)
-  }
-
-  // A quote is the server's own, and leaves a file that has a rough shape as it was.
-  claim if succeeds and result is :quote(count) {
-    last ask returned :quoted(quoted) and quoted == count
-  }
-
-  claim if order.job is :quote(_) and old saved is not none {
-    KeptFile.begin never called and KeptFile.add never called and KeptFile.cut_damage never called
-  }
-
+  claim if succeeds { result.is_sound_for(@order) and @may_end_with(result) }
   claim if succeeds or fails Broken { Progress.add never failed }
   claim every sculpture: Sculpture {
-    if is_all_from(sculpture, old saved) {
-      (if saved is some(later) { is_part_of(later.replica, sculpture) })
-        and if succeeds and order.job is :shape(:nearest_first(_), _) and pace.stop_at is none {
-          result == :shape(sculpture.original)
+    if is_all_from(sculpture, old @progress) {
+      is_all_from(sculpture, @progress)
+        and if succeeds and result is :shape(mesh) and @progress?.missing_count == 0 {
+          mesh == sculpture.original
         }
     }
+  }
+
+  // A quote leaves a file that has a rough shape as it was.
+  claim if old @order.job is :quote(_) and old @progress is not none {
+    KeptFile.begin never called and KeptFile.add never called and KeptFile.cut_damage never called
   }
 
   // A batch is only kept once it has been checked, and that's before the next is asked for.
@@ -202,60 +171,107 @@ fn download_on_one_connection(
   }
 
   claim before ask(_, _) {
-    old kept is none or KeptFile.add.calls.size == Progress.add.calls.size
+    old @kept_file is none or KeptFile.add.calls.size == Progress.add.calls.size
   }
 
   // It never carries on without the file, or after a failed save.
-  claim (kept is none) == (old kept is none)
+  claim (@kept_file is none) == (old @kept_file is none)
   claim if succeeds or fails Broken { KeptFile.add never failed }
 
   socket = connect(server)
   var connection = listener.wrap_outgoing(socket.id(), max_silence)
-  if saved is some(earlier) {
-    reply = ask(edit connection, :resume(earlier.bookmark()))
-    if reply != :resumed(u32(earlier.missing_count)) { fail unexpected_reply() }
-
-    // This waits for the server's answer, since a file with another edition has to stay as it is.
-    if order.job is :shape(_, _) and kept is some(file) { file.cut_damage() }
+  if @progress is some(progress) {
+    @resume(edit connection, progress)
   } else {
-    :rough(summary, patch) = ask(edit connection, :open(order.name)) else fail unexpected_reply()
-    saved = Progress.open(order.name, summary, patch)
-    if edit kept is some(file) { file.begin(summary, patch) }
+    @open(edit connection)
   }
 
-  edit progress = saved else panic("the model is open")
-  aim = match order.job {
-    :shape(chosen, _) => chosen
-    :quote(view) => return :quote(progress.checked_quote(ask(edit connection, :quote(view))))
+  match @order.job {
+    :shape(aim, _) => :shape(@fetch_shape(edit connection, aim))
+    :quote(view) => :quote(@fetch_quote(edit connection, view))
   }
+}
 
-  while progress.missing_count > 0 and pace.next_limit(progress.refinement_count()) is some(limit) {
-    invariant pace.batch_size == order.batch_size and pace.stop_at == old pace.stop_at
+spec fn Transfer.may_send(self, request: Request) -> Bool {
+  match request {
+    :open(name) => @progress is none and name == @order.name
+    :resume(bookmark) => @progress is some(progress) and is_bookmark_of(bookmark, progress)
+    :next(focus, limit) =>
+      @order.job is :shape(aim, _) and aim == :nearest_first(focus) and limit <= @order.batch_size
+    :sharpen(view, limit) =>
+      @order.job is :shape(aim, _) and aim == :view(view) and limit <= @order.batch_size
+    :quote(view) => @order.job == :quote(view)
+    :list => false
+  }
+}
+
+// A quote is the server's own. A shape is what's held, and only falls short of both `stop_at` and
+// the whole model if the server says that its view is sharp.
+spec fn Transfer.may_end_with(self, outcome: Outcome) -> Bool {
+  @progress is some(progress) and match outcome {
+    :quote(count) => last ask returned :quoted(quoted) and quoted == count
+    :shape(mesh) => mesh == progress.replica.to_mesh()
+      and (progress.missing_count == 0
+        or (@pace.stop_at is some(enough) and progress.refinement_count() >= enough)
+        or (@order.job is :shape(:view(_), _)
+          and last ask returned :sharp(missing_count)
+          and missing_count == progress.missing_count))
+  }
+}
+
+spec fn has_lost_nothing(was: Progress?, now: Progress?) -> Bool {
+  if was is some(earlier) {
+    now is some(later)
+      and later.summary == earlier.summary
+      and later.replica.held.has_all(earlier.replica.held)
+  }
+}
+
+fn Transfer.open(edit self, edit connection: Connection) {
+  :rough(summary, rough) = ask(edit connection, :open(@order.name)) else fail unexpected_reply()
+  @progress = Progress.open(@order.name, summary, rough)
+  if edit @kept_file is some(file) { file.begin(summary, rough) }
+}
+
+fn Transfer.resume(self, edit connection: Connection, progress: Progress) {
+  reply = ask(edit connection, :resume(progress.bookmark()))
+  if reply != :resumed(u32(progress.missing_count)) { fail unexpected_reply() }
+
+  // This waits for the server's answer, since a file with another edition has to stay as it is.
+  if @order.job is :shape(_, _) and @kept_file is some(file) { file.cut_damage() }
+}
+
+fn Transfer.fetch_quote(self, edit connection: Connection, view: View) -> u32 {
+  progress = @progress else panic("the model is open")
+  progress.checked_quote(ask(edit connection, :quote(view)))
+}
+
+fn Transfer.fetch_shape(edit self, edit connection: Connection, aim: Aim) -> Mesh {
+  edit progress = @progress else panic("the model is open")
+  while progress.missing_count > 0
+      and @pace.next_limit(progress.refinement_count()) is some(limit) {
     invariant Progress.add never failed
-    invariant (kept is none) == (old kept is none) and KeptFile.add never failed
-    invariant kept is none or KeptFile.add.calls.size == Progress.add.calls.size
-    invariant if old saved is some(earlier) {
-      progress.summary == earlier.summary and progress.replica.held.has_all(earlier.replica.held)
-    }
-
+    invariant (@kept_file is none) == (old @kept_file is none) and KeptFile.add never failed
+    invariant @kept_file is none or KeptFile.add.calls.size == Progress.add.calls.size
+    invariant has_lost_nothing(old @progress, progress)
     invariant every sculpture: Sculpture {
-      if is_all_from(sculpture, old saved) { is_part_of(progress.replica, sculpture) }
+      if is_all_from(sculpture, old @progress) { is_part_of(progress.replica, sculpture) }
     }
 
     reply = ask(edit connection, aim.request(limit)) catch Broken(broken) {
-      pace.slow_down(min(limit, progress.missing_count))
+      @pace.slow_down(min(limit, progress.missing_count))
       fail broken
     }
 
     if aim is :view(_) and reply == :sharp(u32(progress.missing_count)) { break }
     :batch(batch) = reply else fail unexpected_reply()
     progress.add(batch)
-    if edit kept is some(file) { file.add(progress.summary.edition, batch) }
-    pace.speed_up()
+    if edit @kept_file is some(file) { file.add(progress.summary.edition, batch) }
+    @pace.speed_up()
   }
 
-  if kept is some(file) { file.sync() }  // Some disks only report a failed write now.
-  :shape(progress.checked_mesh())
+  if @kept_file is some(file) { file.sync() }  // Some disks only report a failed write now.
+  progress.checked_mesh()
 }
 
 fn connect(server: Peer) -> net.Conn {
