@@ -1,12 +1,12 @@
 import cli
-import error
-import file_details
 import io
 import settings
-import /share/mesh { Coordinate, Mesh, Point, has_sound_triangles }
-import /share/wire { BatchLimit, Sharpness, Summary, View }
+import /share/mesh { Coordinate, Point }
+import /share/wire { BatchLimit, Sharpness, View }
 import ./fetch
+import ./files { Files }
 import ./order { Aim, Job, Order }
+import ./output { print_catalog, print_quote, save_mesh }
 import ./scale { Scale, Unit }
 
 // Downloads a sculpture as an OBJ file, or lists the gallery's sculptures.
@@ -33,7 +33,7 @@ pub fn main() {
   // Apart from the kept file, a shape is all that's ever saved.
   claim never uses files except [
     files.read,
-    check_out,
+    Files.check_out,
     save_mesh,
     fetch.download,
     fetch.download_and_keep,
@@ -41,7 +41,7 @@ pub fn main() {
 
   // So a run that's refused for a bad option has changed nothing.
   claim if fails cli.Error(_) {
-    check_out never called
+    Files.check_out never called
       and save_mesh never called
       and fetch.download never called
       and fetch.download_and_keep never called
@@ -64,39 +64,32 @@ pub fn main() {
   options = cli.read<Options>("collect")
   job = options.job()
   scale = options.scale()
-  out = options.out?.path()
-  if out is not none and options.model is none {
-    fail cli.invalid("collect", "--out needs --model")
+  files = Files { out: options.out?.path(), keep: options.keep?.path() }
+  if options.model is none {
+    if files.out is not none { fail cli.invalid("collect", "--out needs --model") }
+    if files.keep is not none { fail cli.invalid("collect", "--keep needs --model") }
   }
 
-  keep = options.keep?.path()
-  if keep is some(path) {
-    if options.model is none { fail cli.invalid("collect", "--keep needs --model") }
-    if io.is_same_file(path, "/dev/stdout") {
-      fail cli.invalid("collect", "standard output is the file that --keep names")
-    }
+  if files.is_stdout_kept_file() {
+    fail cli.invalid("collect", "standard output is the file that --keep names")
+  }
 
-    if out is some(other) and is_one_file(path, other) {
-      fail cli.invalid("collect", "--keep and --out name the same file")
-    }
+  if files.is_out_kept_file() {
+    fail cli.invalid("collect", "--keep and --out name the same file")
   }
 
   name = options.model else return print_catalog(fetch.list(options.server))
   order = Order { name, job, batch_size: options.batch_size }
-  if job is :shape(_, _) and out is some(path) { check_out(path) }
-  outcome = if keep is some(path) {
+  if job is :shape(_, _) { files.check_out() }
+  outcome = if files.keep is some(path) {
     fetch.download_and_keep(options.server, order, path)
   } else {
     fetch.download(options.server, order)
   }
 
-  // Two new names may only now have turned out to be one, as on a disk that ignores case.
-  if keep is some(path) and out is some(other) and io.is_same_file(path, other) {
-    fail error.other("{other} is the kept file, so it isn't written over")
-  }
-
+  files.protect_kept_file()
   match outcome {
-    :shape(mesh) => save_mesh(mesh, scale, out)
+    :shape(mesh) => save_mesh(mesh, scale, files.out)
     :quote(count) => print_quote(count)
   }
 }
@@ -156,31 +149,6 @@ fn Options.scale(self) -> Scale? {
     else fail cli.invalid("collect", "--decimals takes 0 to {unit.max_decimals} for {unit.name}")
 }
 
-// If neither exists yet, it compares the places where they'd be created.
-fn is_one_file(keep: Path, out: Path) -> Bool {
-  if keep.display() == out.display() { return true }
-  if io.stat(keep) is not none or io.stat(out) is not none { return io.is_same_file(keep, out) }
-
-  // A link that can't be followed gets a better message when it's used.
-  (first, second) = (
-    file_details.resolve_link(keep),
-    file_details.resolve_link(out),
-  ) catch io.Error { reason: :denied, .. } {
-    return false
-  }
-
-  io.is_within(first, second) and io.is_within(second, first)
-}
-
-type Abandoned {}
-
-// Fails as saving a shape there would, by starting a save and abandoning it.
-fn check_out(out: Path) {
-  // Opening one of these may wait for its reader, and closing it would end that reader's input.
-  if io.stat(out)?.kind is some(:pipe | :char_device) { return }
-  io.save_or_print(out, _ => fail Abandoned {}) catch Abandoned(_) {}
-}
-
 fn parse_point(text: Str) -> Point? {
   [x, y, z] = text.split(',').list() else return none
   Point { x: try parse_coordinate(x), y: try parse_coordinate(y), z: try parse_coordinate(z) }
@@ -190,34 +158,3 @@ fn parse_coordinate(text: Str) -> Coordinate? { Coordinate.of(try text.to_int())
 
 expect parse_point("1,-2,3") == Point { x: 1, y: -2, z: 3 }
 expect ["", "1,2", "1,2,3,4", "1,2,z", "500000001,0,0"].all(text => parse_point(text) is none)
-
-fn print_quote(count: u32) {
-  io.with_stdout(add => add("refinements to fetch: {count}\n"))
-}
-
-fn print_catalog(models: [Summary]) {
-  io.with_stdout(add => {
-    for model in models {
-      name = error.printable(model.name, Int.max_value())  // The server could send anything.
-      add("{name}: {model.point_count} points, {model.triangle_count} triangles\n")
-    }
-  })
-}
-
-// OBJ numbers its points from 1.
-fn save_mesh(take exact: Mesh, scale: Scale?, path: Path?) {
-  proved require has_sound_triangles(exact)
-
-  mesh = if scale is some(chosen) { chosen.round_mesh(exact) } else { exact }
-  io.save_or_print(path, add => {
-    for point in mesh.points {
-      if scale is some(chosen) {
-        add("v {chosen.text(point)}\n")
-      } else {
-        add("v {point.x} {point.y} {point.z}\n")
-      }
-    }
-
-    for [a, b, c] in mesh.triangles { add("f {a + 1} {b + 1} {c + 1}\n") }
-  })
-}
