@@ -6,7 +6,7 @@ import /share/patch { Patch }
 import /share/wire { BatchLimit, View, max_batch_size }
 import ./gallery { Exhibit }
 import ./locator { Finished, Locator, Rank }
-import ./schedule { follows_wishes, is_required_by, plan_batch, will_hold }
+import ./schedule { follows_goals, is_required_by, plan_batch, will_hold }
 import ./views {
   count_after_batch, count_due, is_lowest_first, is_lowest_missing, is_sharp, is_wanted,
 }
@@ -104,7 +104,7 @@ pub fn Download.resume(exhibit: Exhibit, take held: BitSet, last_batch: u32) -> 
   Download { exhibit, held, missing_count, last_batch }
 }
 
-// Returns the numbers of the next batch's patches, and counts them as sent.
+// Returns the numbers of the patches in the next nearest-first batch, and counts them as sent.
 pub fn Download.next_batch(edit self, focus: Point, limit: BatchLimit) -> List<u32> {
   require @missing_count > 0
   claim is_in_order(@exhibit.sculpture.patches, old @held, result)
@@ -116,20 +116,21 @@ pub fn Download.next_batch(edit self, focus: Point, limit: BatchLimit) -> List<u
   claim terminates
 
   nearest = @exhibit.by_distance.nearest_missing(focus, limit, @held, edit @finished_by_distance)
-  wanted = nearest.map(rank => rank.1)
+  goals = nearest.map(rank => rank.1)
 
   // Something is missing, so the locator has found something, and the batch can't be empty.
   prove any site in @exhibit.by_distance.sites { not @held.has(site.patch) }
 
-  batch = plan_batch(@exhibit.sculpture, edit @held, wanted, limit)
-  proof nearest_wishes_come_first(@exhibit, old @held, focus, limit, nearest, wanted, batch)
+  batch = plan_batch(@exhibit.sculpture, edit @held, goals, limit)
+  proof nearest_goals_come_first(@exhibit, old @held, focus, limit, nearest, goals, batch)
 
   @missing_count -= batch.size
   @last_batch += 1
   batch
 }
 
-// The same for a view. If that's sharp, there are no patches, and they don't count as a batch.
+// Returns the numbers of the patches in a view's next batch, and counts them as sent. If the view
+// is sharp, there are none, and that doesn't count as a batch.
 pub fn Download.sharpen(edit self, view: View, limit: BatchLimit) -> List<u32> {
   claim result.is_empty() == is_sharp(@exhibit, view, old @held)
   claim is_in_order(@exhibit.sculpture.patches, old @held, result)
@@ -144,10 +145,10 @@ pub fn Download.sharpen(edit self, view: View, limit: BatchLimit) -> List<u32> {
   nearest =
     @exhibit.by_fineness.nearest_missing(view.focus, limit, @held, edit @finished_by_fineness)
   wanted_count = nearest.find_where(rank => rank.0 >= view.sharpness) else nearest.size
-  wanted = nearest[..wanted_count].map(rank => rank.1)
-  batch = plan_batch(@exhibit.sculpture, edit @held, wanted, limit)
+  goals = nearest[..wanted_count].map(rank => rank.1)
+  batch = plan_batch(@exhibit.sculpture, edit @held, goals, limit)
   proof stays_reachable(@exhibit.sculpture.patches, old @held, batch, @held)
-  proof lowest_wishes_come_first(@exhibit, old @held, view, limit, nearest, wanted, batch)
+  proof lowest_goals_come_first(@exhibit, old @held, view, limit, nearest, goals, batch)
   proof count_after_batch(@exhibit, view, old @held, batch, @held, 0)
 
   @missing_count -= batch.size
@@ -160,29 +161,27 @@ proof fn stays_reachable(patches: [Patch], was: BitSet, batch: [u32], now: BitSe
   claim is_reachable(patches, now)
 }
 
-proof fn lowest_wishes_come_first(
+proof fn lowest_goals_come_first(
   exhibit: Exhibit,
   held: BitSet,
   view: View,
   limit: Int,
   nearest: [Rank],
-  wanted: [u32],
+  goals: [u32],
   batch: [u32],
 ) {
   require nearest.size <= max_batch_size,
     exhibit.by_fineness.has_found(nearest, view.focus, limit, held)
-  require wanted.size <= nearest.size
-  require every turn, goal in wanted {
-    goal == nearest[turn].1 and nearest[turn].0 < view.sharpness
-  }
+  require goals.size <= nearest.size
+  require every turn, goal in goals { goal == nearest[turn].1 and nearest[turn].0 < view.sharpness }
 
-  require follows_wishes(exhibit.sculpture.patches, held, wanted, batch)
+  require follows_goals(exhibit.sculpture.patches, held, goals, batch)
   claim is_lowest_first(exhibit, view, held, batch)
 
   prove every at in 0..batch.size {
-    every turn, goal in wanted {
+    every turn, goal in goals {
       if not will_hold(held, batch[..at], goal)
-          and (every earlier in wanted[..turn] { will_hold(held, batch[..at], earlier) }) {
+          and (every earlier in goals[..turn] { will_hold(held, batch[..at], earlier) }) {
         any site in exhibit.by_fineness.sites {
           site.patch == goal
             and is_wanted(site, view)
@@ -203,25 +202,25 @@ proof fn lowest_wishes_come_first(
   }
 }
 
-proof fn nearest_wishes_come_first(
+proof fn nearest_goals_come_first(
   exhibit: Exhibit,
   held: BitSet,
   focus: Point,
   limit: Int,
   nearest: [Rank],
-  wanted: [u32],
+  goals: [u32],
   batch: [u32],
 ) {
   require nearest.size <= max_batch_size
   require held.has(0), exhibit.by_distance.has_found(nearest, focus, limit, held)
-  require wanted == nearest.map(rank => rank.1)
-  require follows_wishes(exhibit.sculpture.patches, held, wanted, batch)
+  require goals == nearest.map(rank => rank.1)
+  require follows_goals(exhibit.sculpture.patches, held, goals, batch)
   claim is_nearest_first(exhibit.sculpture.patches, held, focus, batch)
 
   prove every at in 0..batch.size {
-    every turn, goal in wanted {
+    every turn, goal in goals {
       if not will_hold(held, batch[..at], goal)
-          and (every earlier in wanted[..turn] { will_hold(held, batch[..at], earlier) }) {
+          and (every earlier in goals[..turn] { will_hold(held, batch[..at], earlier) }) {
         is_nearest_missing(exhibit.sculpture.patches, held, batch[..at], focus, goal)
       }
     }

@@ -49,9 +49,9 @@ pub fn collect(exhibits: [Exhibit], name: Str, turns: [Turn]) -> (Mesh, Size) {
       session = Session(exhibits)
       resume(edit session, progress)
     } else if turn.view() is some(view) {
-      _ = fetch_for_view(edit session, edit progress, view, turn.limit)
+      _ = fetch_view_batch(edit session, edit progress, view, turn.limit)
     } else {
-      fetch_batch(edit session, edit progress, turn)
+      fetch_nearest_batch(edit session, edit progress, turn)
     }
   }
 
@@ -77,7 +77,7 @@ spec fn are_in_step(session: Session, progress: Progress) -> Bool {
     }
 }
 
-fn fetch_batch(edit session: Session, edit progress: Progress, turn: Turn) {
+fn fetch_nearest_batch(edit session: Session, edit progress: Progress, turn: Turn) {
   proved require are_in_step(session, progress) and progress.missing_count > 0
   claim succeeds and are_in_step(session, progress)
   claim identical(session.exhibits, old session.exhibits)
@@ -100,7 +100,7 @@ spec fn quote_of(session: Session, view: View) -> Int {
 }
 
 // Returns false if the server says that the view is sharp.
-fn fetch_for_view(
+fn fetch_view_batch(
   edit session: Session,
   edit progress: Progress,
   view: View,
@@ -130,7 +130,7 @@ fn fetch_for_view(
 
 // From any point in a download, gets a quote and then asks for that view until it's sharp. Returns
 // the quote.
-pub fn fetch_view(
+pub fn fetch_until_sharp(
   edit session: Session,
   edit progress: Progress,
   view: View,
@@ -143,15 +143,15 @@ pub fn fetch_view(
   }
 
   // It takes at most one request for each refinement that was quoted, and one more.
-  claim before fetch_for_view(_, _, _, _) {
-    fetch_for_view.calls.size <= quote_of(old session, view)
+  claim before fetch_view_batch(_, _, _, _) {
+    fetch_view_batch.calls.size <= quote_of(old session, view)
   }
 
   :quoted(count) = exchange(edit session, :quote(view)) else fail unexpected_reply()
-  while fetch_for_view(edit session, edit progress, view, limit) {
+  while fetch_view_batch(edit session, edit progress, view, limit) {
     // What has come off the quote is what the collector has gained.
     invariant count - quote_of(session, view) == old progress.missing_count - progress.missing_count
-    invariant fetch_for_view.calls.size + quote_of(session, view) <= count
+    invariant fetch_view_batch.calls.size + quote_of(session, view) <= count
   }
 
   proof if session.download is some(download) {
@@ -179,8 +179,8 @@ inline fn exchange(edit session: Session, request: Request) -> Reply {
   Reply.decode(session.answer(Request.decode(request.encode())).encode())
 }
 
-// The same for some other viewer, which keeps the patches that came before a break. Returns what it
-// holds after these turns, and how much the server says is missing.
+// Follows a viewer that, unlike `collect`, keeps the patches of a batch that came before it broke.
+// Returns what it holds after these turns, and how much the server says is missing.
 pub fn collect_by_patch(exhibit: Exhibit, turns: [Turn]) -> (Replica, Size) {
   // The collector never has to reject a patch, and the server never refuses to resume.
   claim succeeds

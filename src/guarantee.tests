@@ -25,7 +25,7 @@ test "a view takes what it was quoted" (height: i16, limit: BatchLimit) {
   for sharpness in [1, 3, 2, 1_000_000, 5] {
     view = View { focus: Point { x: 0, y: 16 * i32(height), z: 400_000 }, sharpness }
     before = progress.refinement_count()
-    count = fetch_view(edit session, edit progress, view, limit)
+    count = fetch_until_sharp(edit session, edit progress, view, limit)
     expect progress.refinement_count() == before + count
   }
 

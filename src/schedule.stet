@@ -1,4 +1,4 @@
-// Puts the refinements that a caller wants in order, with those that they need.
+// Plans a batch from its goals, which are the refinements to work toward, and those that they need.
 import bitset { BitSet }
 import /share/held { count_after_adding, count_missing, has_gained, is_in_order }
 import /share/patch { Patch }
@@ -20,42 +20,37 @@ pub spec fn will_hold(held: BitSet, sent: [u32], number: u32) -> Bool {
   held.has(number) or sent.has(number)
 }
 
-// Each patch is required by the first of `wanted` that the caller lacks at that point.
-pub spec fn follows_wishes(patches: [Patch], held: BitSet, wanted: [u32], batch: [u32]) -> Bool {
+// Each patch is required by the first of `goals` that the caller lacks at that point.
+pub spec fn follows_goals(patches: [Patch], held: BitSet, goals: [u32], batch: [u32]) -> Bool {
   every at, number in batch {
-    any turn, goal in wanted {
+    any turn, goal in goals {
       is_required_by(patches, number, goal)
         and not will_hold(held, batch[..at], goal)
-        and every earlier in wanted[..turn] { will_hold(held, batch[..at], earlier) }
+        and every earlier in goals[..turn] { will_hold(held, batch[..at], earlier) }
     }
   }
 }
 
-// Returns up to `limit` patches that work toward each of `wanted` in turn, and adds them to `held`.
-pub fn plan_batch(
-  sculpture: Sculpture,
-  edit held: BitSet,
-  wanted: [u32],
-  limit: Size,
-) -> List<u32> {
+// Returns up to `limit` patches that work toward each of `goals` in turn, and adds them to `held`.
+pub fn plan_batch(sculpture: Sculpture, edit held: BitSet, goals: [u32], limit: Size) -> List<u32> {
   claim is_in_order(sculpture.patches, old held, result)
   claim has_gained(old held, result, held)
-  claim follows_wishes(sculpture.patches, old held, wanted, result)
+  claim follows_goals(sculpture.patches, old held, goals, result)
   claim count_missing(held, sculpture.patches.size)
     == count_missing(old held, sculpture.patches.size) - result.size
 
-  // The batch is full, unless it has all that was wanted.
-  claim result.size == limit or (result.size < limit and every goal in wanted { held.has(goal) })
+  // The batch is full, unless it has all of the goals.
+  claim result.size == limit or (result.size < limit and every goal in goals { held.has(goal) })
 
   var batch = List<u32>()
-  for at, goal in wanted {
+  for at, goal in goals {
     while not held.has(goal) {
       invariant is_in_order(sculpture.patches, old held, batch)
         and has_gained(old held, batch, held)
       invariant count_missing(held, sculpture.patches.size)
         == count_missing(old held, sculpture.patches.size) - batch.size
-      invariant batch.size <= limit and every done in wanted[..at] { held.has(done) }
-      invariant follows_wishes(sculpture.patches, old held, wanted, batch)
+      invariant batch.size <= limit and every done in goals[..at] { held.has(done) }
+      invariant follows_goals(sculpture.patches, old held, goals, batch)
 
       if batch.size == limit { return batch }
       number = next_toward(sculpture, held, goal)
