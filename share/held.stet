@@ -18,6 +18,25 @@ pub spec fn has_gained(was: BitSet, batch: [u32], now: BitSet) -> Bool {
   }
 }
 
+// Once it has been sent `sent`, the caller has this patch.
+pub spec fn will_hold(held: BitSet, sent: [u32], number: u32) -> Bool {
+  held.has(number) or sent.has(number)
+}
+
+// A caller holds the rough shape, only patches that exist, and all that those need.
+pub spec fn is_reachable(patches: [Patch], held: BitSet) -> Bool {
+  held.has(0) and every number: Int {
+    if held.has(number) {
+      0 <= number < patches.size and every need in patches[number].needs { held.has(need) }
+    }
+  }
+}
+
+pub proof fn stays_reachable(patches: [Patch], was: BitSet, batch: [u32], now: BitSet) {
+  require is_reachable(patches, was), is_in_order(patches, was, batch), has_gained(was, batch, now)
+  claim is_reachable(patches, now)
+}
+
 pub spec fn count_missing(held: BitSet, end: Int) -> Int {
   claim 0 <= result <= max(end, 0)
   claim (result == 0) == every number in 0..end { held.has(number) }

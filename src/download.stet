@@ -1,15 +1,15 @@
 // One caller's progress through one sculpture.
 import bitset { BitSet }
-import /share/held { count_at_start, count_missing, has_gained, is_in_order }
-import /share/mesh { Point }
-import /share/patch { Patch }
-import /share/wire { BatchLimit, View, max_batch_size }
-import ./gallery { Exhibit }
-import ./locator { Finished, Locator, Rank }
-import ./schedule { follows_goals, is_required_by, plan_batch, will_hold }
-import ./views {
-  count_after_batch, count_due, is_lowest_first, is_lowest_missing, is_sharp, is_wanted,
+import /share/held {
+  count_at_start, count_missing, has_gained, is_in_order, is_reachable, stays_reachable,
 }
+import /share/mesh { Point }
+import /share/wire { BatchLimit, View }
+import ./gallery { Exhibit }
+import ./locator { Finished }
+import ./nearest_first { is_nearest_first, nearest_goals_come_first }
+import ./schedule { plan_batch }
+import ./views { count_after_batch, count_due, is_lowest_first, is_sharp, lowest_goals_come_first }
 
 pub type Download {
   pub readonly exhibit: read Exhibit,
@@ -24,45 +24,6 @@ pub type Download {
   claim @exhibit.by_fineness.may_skip(@finished_by_fineness, @held)
   claim @missing_count == count_missing(@held, @exhibit.sculpture.patches.size)
   claim @last_batch + @missing_count < @exhibit.sculpture.patches.size
-
-// A caller holds the rough shape, only patches that exist, and all that those need.
-pub spec fn is_reachable(patches: [Patch], held: BitSet) -> Bool {
-  held.has(0) and every number: Int {
-    if held.has(number) {
-      0 <= number < patches.size and every need in patches[number].needs { held.has(need) }
-    }
-  }
-}
-
-// Each patch of the batch is the nearest refinement that the caller lacks at that point, or one
-// that this requires.
-pub spec fn is_nearest_first(patches: [Patch], held: BitSet, focus: Point, batch: [u32]) -> Bool {
-  every at, number in batch {
-    any goal: u32 {
-      is_nearest_missing(patches, held, batch[..at], focus, goal)
-        and is_required_by(patches, number, goal)
-    }
-  }
-}
-
-// Of two that are equally near, the coarser counts as nearer.
-pub spec fn is_nearest_missing(
-  patches: [Patch],
-  held: BitSet,
-  sent: [u32],
-  focus: Point,
-  goal: u32,
-) -> Bool {
-  goal < patches.size
-    and not will_hold(held, sent, goal)
-    and patches[goal].vertices is [nearest]
-    and every other in patches {
-      will_hold(held, sent, other.number) or every vertex in other.vertices {
-        (focus.distance_squared(nearest.point), goal)
-          <= (focus.distance_squared(vertex.point), other.number)
-      }
-    }
-}
 
 // The download of a caller who is being sent the rough shape.
 pub fn Download.start(exhibit: Exhibit) -> Download {
@@ -154,128 +115,4 @@ pub fn Download.sharpen(edit self, view: View, limit: BatchLimit) -> List<u32> {
   @missing_count -= batch.size
   if not batch.is_empty() { @last_batch += 1 }
   batch
-}
-
-proof fn stays_reachable(patches: [Patch], was: BitSet, batch: [u32], now: BitSet) {
-  require is_reachable(patches, was), is_in_order(patches, was, batch), has_gained(was, batch, now)
-  claim is_reachable(patches, now)
-}
-
-proof fn lowest_goals_come_first(
-  exhibit: Exhibit,
-  held: BitSet,
-  view: View,
-  limit: Int,
-  nearest: [Rank],
-  goals: [u32],
-  batch: [u32],
-) {
-  require nearest.size <= max_batch_size,
-    exhibit.by_fineness.has_found(nearest, view.focus, limit, held)
-  require goals.size <= nearest.size
-  require every turn, goal in goals { goal == nearest[turn].1 and nearest[turn].0 < view.sharpness }
-
-  require follows_goals(exhibit.sculpture.patches, held, goals, batch)
-  claim is_lowest_first(exhibit, view, held, batch)
-
-  prove every at in 0..batch.size {
-    every turn, goal in goals {
-      if not will_hold(held, batch[..at], goal)
-          and (every earlier in goals[..turn] { will_hold(held, batch[..at], earlier) }) {
-        any site in exhibit.by_fineness.sites {
-          site.patch == goal
-            and is_wanted(site, view)
-            and is_lowest_missing(exhibit, view, held, batch[..at], site)
-        }
-      }
-    }
-  } by {
-    first_lacking_is_lowest(
-      exhibit.by_fineness,
-      held,
-      batch[..at],
-      view.focus,
-      limit,
-      nearest,
-      turn,
-    )
-  }
-}
-
-proof fn nearest_goals_come_first(
-  exhibit: Exhibit,
-  held: BitSet,
-  focus: Point,
-  limit: Int,
-  nearest: [Rank],
-  goals: [u32],
-  batch: [u32],
-) {
-  require nearest.size <= max_batch_size
-  require held.has(0), exhibit.by_distance.has_found(nearest, focus, limit, held)
-  require goals == nearest.map(rank => rank.1)
-  require follows_goals(exhibit.sculpture.patches, held, goals, batch)
-  claim is_nearest_first(exhibit.sculpture.patches, held, focus, batch)
-
-  prove every at in 0..batch.size {
-    every turn, goal in goals {
-      if not will_hold(held, batch[..at], goal)
-          and (every earlier in goals[..turn] { will_hold(held, batch[..at], earlier) }) {
-        is_nearest_missing(exhibit.sculpture.patches, held, batch[..at], focus, goal)
-      }
-    }
-  } by {
-    first_lacking_is_nearest(exhibit, held, batch[..at], focus, limit, nearest, turn)
-  }
-}
-
-// Of the refinements that the locator found, the first that's still lacking is the nearest of all.
-proof fn first_lacking_is_nearest(
-  exhibit: Exhibit,
-  held: BitSet,
-  sent: [u32],
-  focus: Point,
-  limit: Int,
-  nearest: [Rank],
-  turn: Int,
-) {
-  require nearest.size <= max_batch_size
-  require held.has(0), exhibit.by_distance.has_found(nearest, focus, limit, held)
-  require 0 <= turn < nearest.size, not will_hold(held, sent, nearest[turn].1)
-  require every index in 0..turn { will_hold(held, sent, nearest[index].1) }
-  claim is_nearest_missing(exhibit.sculpture.patches, held, sent, focus, nearest[turn].1)
-
-  patches = exhibit.sculpture.patches
-  (distance, goal) = nearest[turn]
-  prove goal < patches.size
-    and patches[goal].vertices is [vertex]
-    and distance == focus.distance_squared(vertex.point)
-
-  first_lacking_is_lowest(exhibit.by_distance, held, sent, focus, limit, nearest, turn)
-  prove every number in 1..patches.size {
-    will_hold(held, sent, patches[number].number)
-      or (patches[number].vertices is [vertex]
-        and nearest[turn] <= (focus.distance_squared(vertex.point), patches[number].number))
-  }
-}
-
-// By either measure, it has the lowest rank of all that are lacking.
-proof fn first_lacking_is_lowest(
-  locator: Locator,
-  held: BitSet,
-  sent: [u32],
-  focus: Point,
-  limit: Int,
-  nearest: [Rank],
-  turn: Int,
-) {
-  require nearest.size <= max_batch_size, locator.has_found(nearest, focus, limit, held)
-  require 0 <= turn < nearest.size
-  require every index in 0..turn { will_hold(held, sent, nearest[index].1) }
-  claim every site in locator.sites {
-    will_hold(held, sent, site.patch) or nearest[turn] <= locator.rank_of(site, focus)
-  }
-
-  // Any other that's lacking was found later, or wasn't found since it comes after them all.
-  prove every index in turn..nearest.size { nearest[turn] <= nearest[index] }
 }

@@ -1,7 +1,9 @@
 // Finds the missing refinements that are nearest to a point of interest, with a k-d tree. All
 // callers share the tree, so a collector can look somewhere else for each batch at no extra cost.
 import bitset { BitSet }
+import /share/held { will_hold }
 import /share/mesh { Coordinate, Point }
+import /share/wire { max_batch_size }
 import ./measure { Measure, SizeSquared, nearer_and_larger_is_lower }
 
 const leaf_size = 32
@@ -322,4 +324,26 @@ fn Search.offer(edit self, candidate: Rank) {
   } else if @best.peek() is some(worst) and candidate < worst {
     @best.replace_first(candidate, is_worse)
   }
+}
+
+// Of the refinements that were found, the first that's still lacking has the lowest rank of all
+// that are lacking.
+pub proof fn first_lacking_is_lowest(
+  locator: Locator,
+  held: BitSet,
+  sent: [u32],
+  focus: Point,
+  limit: Int,
+  nearest: [Rank],
+  turn: Int,
+) {
+  require nearest.size <= max_batch_size, locator.has_found(nearest, focus, limit, held)
+  require 0 <= turn < nearest.size
+  require every index in 0..turn { will_hold(held, sent, nearest[index].1) }
+  claim every site in locator.sites {
+    will_hold(held, sent, site.patch) or nearest[turn] <= locator.rank_of(site, focus)
+  }
+
+  // Any other that's lacking was found later, or wasn't found since it comes after them all.
+  prove every index in turn..nearest.size { nearest[turn] <= nearest[index] }
 }

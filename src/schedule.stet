@@ -1,6 +1,6 @@
 // Plans a batch from its goals, which are the refinements to work toward, and those that they need.
 import bitset { BitSet }
-import /share/held { count_after_adding, count_missing, has_gained, is_in_order }
+import /share/held { count_after_adding, count_missing, has_gained, is_in_order, will_hold }
 import /share/patch { Patch }
 import ./sculpture { Sculpture }
 
@@ -13,11 +13,6 @@ pub spec fn is_required_by(patches: [Patch], number: Int, goal: Int) -> Bool {
       and patch.needs.any(need => need == number)
       and is_required_by(patches, later, goal)
   }
-}
-
-// Once it has been sent `sent`, the caller has this patch.
-pub spec fn will_hold(held: BitSet, sent: [u32], number: u32) -> Bool {
-  held.has(number) or sent.has(number)
 }
 
 // Each patch is required by the first of `goals` that the caller lacks at that point.

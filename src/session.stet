@@ -1,11 +1,12 @@
 // Answers one connection's requests, with no network in sight.
 import bitset { BitSet }
 import /share/bitmap
-import /share/held { count_missing, has_gained, is_in_order }
+import /share/held { count_missing, has_gained, is_in_order, is_reachable }
 import /share/mesh { Point }
 import /share/wire { Batch, BatchLimit, Bookmark, Refusal, Reply, Request, View, numbers_in }
-import ./download { Download, is_nearest_first, is_reachable }
+import ./download { Download }
 import ./gallery { Exhibit }
+import ./nearest_first { is_nearest_first }
 import ./views { count_due, is_lowest_first, is_sharp, quote }
 
 // It's unique, since a copy wouldn't know what had been sent since it was made.

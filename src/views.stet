@@ -1,12 +1,11 @@
-// What a view wants of an exhibit, and how many refinements that takes.
+// What a view wants of an exhibit, in what order, and how many refinements that takes.
 import bitset { BitSet }
-import /share/held { has_gained, is_in_order }
-import /share/wire { View }
-import ./download { is_reachable }
+import /share/held { has_gained, is_in_order, is_reachable, will_hold }
+import /share/wire { View, max_batch_size }
 import ./gallery { Exhibit }
-import ./locator { Site }
+import ./locator { Rank, Site, first_lacking_is_lowest }
 import ./measure { fineness }
-import ./schedule { is_required_by, will_hold }
+import ./schedule { follows_goals, is_required_by }
 
 pub fn fineness_of(site: Site, view: View) -> Int {
   fineness(view.focus.distance_squared(site.point), site.size_squared)
@@ -182,4 +181,45 @@ proof fn count_of_distinct(batch: [u32], start: Int) {
       + if batch.any(number => number == start) { 1 } else { 0 }
 
   if batch.size > 0 { count_of_distinct(batch[..batch.size - 1], start) }
+}
+
+pub proof fn lowest_goals_come_first(
+  exhibit: Exhibit,
+  held: BitSet,
+  view: View,
+  limit: Int,
+  nearest: [Rank],
+  goals: [u32],
+  batch: [u32],
+) {
+  require nearest.size <= max_batch_size,
+    exhibit.by_fineness.has_found(nearest, view.focus, limit, held)
+  require goals.size <= nearest.size
+  require every turn, goal in goals { goal == nearest[turn].1 and nearest[turn].0 < view.sharpness }
+
+  require follows_goals(exhibit.sculpture.patches, held, goals, batch)
+  claim is_lowest_first(exhibit, view, held, batch)
+
+  prove every at in 0..batch.size {
+    every turn, goal in goals {
+      if not will_hold(held, batch[..at], goal)
+          and (every earlier in goals[..turn] { will_hold(held, batch[..at], earlier) }) {
+        any site in exhibit.by_fineness.sites {
+          site.patch == goal
+            and is_wanted(site, view)
+            and is_lowest_missing(exhibit, view, held, batch[..at], site)
+        }
+      }
+    }
+  } by {
+    first_lacking_is_lowest(
+      exhibit.by_fineness,
+      held,
+      batch[..at],
+      view.focus,
+      limit,
+      nearest,
+      turn,
+    )
+  }
 }
