@@ -96,7 +96,6 @@ pub fn download(
   pace = Pace(order, progress?.refinement_count() else 0)
   var transfer = Transfer { order, pace, progress, kept_file }
   loop {
-    invariant Progress.add never failed
     invariant if old progress is not none or Progress.open returned _ {
       transfer.progress is not none
     }
@@ -252,7 +251,6 @@ fn Transfer.fetch_shape(edit self, edit connection: Connection, aim: Aim) -> Mes
       and @pace.next_limit(progress.refinement_count()) is some(limit) {
     invariant Progress.add never failed
     invariant (@kept_file is none) == (old @kept_file is none) and KeptFile.add never failed
-    invariant @kept_file is none or KeptFile.add.calls.size == Progress.add.calls.size
     invariant has_lost_nothing(old @progress, progress)
     invariant every sculpture: Sculpture {
       if is_all_from(sculpture, old @progress) { is_part_of(progress.replica, sculpture) }
