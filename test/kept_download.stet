@@ -3,6 +3,7 @@ import exec
 import io
 import net
 import settings
+import tasks
 import /share/bitmap
 import ./harness {
   Traffic, collect, collect_command, collect_over, ensure, link_port, relay, sound, with_server,
@@ -16,6 +17,7 @@ fn main() {
     two_views = keep_two_views(port)
     check_refusals(port, two_views)
     check_kill(port, whole)
+    for is_replaced in [true, false] { check_lost_file(port, is_replaced) }
     for is_cut in [true, false] { check_damage(port, is_cut, whole) }
   })
 
@@ -85,6 +87,23 @@ fn kill_at_batch(port: net.Port, number: Int) {
   relay(client, port, edit traffic, sound, last_request: 1 + number)
   check_refused(port, "head", "killed", "in use")
   ensure(exec.stop(collector, :kill, 10s) is :killed(_), "the collector is killed")
+}
+
+fn check_lost_file(port: net.Port, is_replaced: Bool) {
+  io.remove("lost")
+  link = net.listen("127.0.0.1", link_port(port))
+  (run, _) = tasks.all(
+    () => collect(link_port(port), "--model head --keep lost --batches 1"),
+    () => lose_file_and_relay(link, port, is_replaced) catch e { panic("the link failed: {e}") },
+  )
+  ensure(run.exit_code == 1 and run.stdout == "", "a run that loses its kept file fails")
+}
+
+fn lose_file_and_relay(link: net.Conn, port: net.Port, is_replaced: Bool) {
+  :ok(client) = link.next_client() else panic("the collector didn't connect")
+  if is_replaced { io.save("lost", "mine") } else { io.remove("lost") }
+  var traffic = Traffic {}
+  relay(client, port, edit traffic, sound)
 }
 
 fn check_damage(port: net.Port, is_cut: Bool, whole: Str) {

@@ -30,6 +30,14 @@ test "whatever the options, --out is left alone or gets the shape that would be 
   })
 }
 
+test "--out replaces a kept download that isn't this run's" with scenarios {
+  with_collector(() => {
+    _ = collect("--keep other")
+    expect collect("--keep k --out other").exit_code == 0
+    expect read_file("other") == collect("").stdout
+  })
+}
+
 fn make_link(at: Path, target: Path) {
   main_host().run_function(() => file_details.make_symlink(target, at) catch e { panic("{e}") })
 }

@@ -5,11 +5,13 @@ import server/scenarios {
 }
 import /share/bitmap
 import /share/mesh { Point }
+import /share/wire { Summary }
 import /src/gallery { Exhibit }
 import ./helpers {
   Run, collect, collect_at_desk, collect_over, collect_unanswered, head, original_obj,
   serve_connection, sound, start_collector, with_both_programs, with_collector,
 }
+import ./journal
 
 fn kept_bytes() -> List<u8> { read_file_bytes("k") else panic("k exists") }
 
@@ -146,6 +148,17 @@ test "a file with another model or edition is left as it was, even if it's damag
     finer_head = Exhibit(:head, 1_200)
     expect_refusal(finer_head, "", "holds another edition")
     expect_refusal(finer_head, "{front} --quote", "holds another edition")
+  })
+}
+
+test "a finished file that fails its digest fails every run" with scenarios {
+  with_collector(() => {
+    summary = Summary { ..head.summary, digest: [0; 32] }
+    write_file("k", journal.start_bytes(summary, head.sculpture.patches[0]))
+    expect collect("--keep k").exit_code == 1
+    for arguments in ["", "--batches 0", "{front} --quote"] {
+      expect_refusal(head, arguments, "doesn't match its digest")
+    }
   })
 }
 
